@@ -1,0 +1,73 @@
+// What a block is, and which tuples it stands for.
+
+// A tuple of keys, and the value that goes with it.
+pub data Row<K, V> { keys: List<K>, value: V }
+
+// Stands for every tuple that takes one member from each set, apart from the exceptions. All of
+// those tuples have the block's value.
+pub data Block<K, V> { sets: List<List<K>>, exceptions: List<List<K>> = [], value: V }
+
+// Says whether the tuple is one of those that the block stands for.
+pub fn Block.has<K: Equal, V>(self, tuple: [K]) -> Bool {
+  is_combination(@sets, tuple) and not @exceptions.any(exception => exception == tuple)
+}
+
+// Lists the tuples that the block stands for. The last key changes fastest.
+pub fn Block.tuples<K: Key + Copy + Owned, V>(self) -> List<List<K>> {
+  claim every tuple: List<K> { result.has(tuple) == @has(tuple) }
+
+  left_out = Set.of(@exceptions)
+  var tuples = combinations(@sets)
+  tuples.retain(tuple => not left_out.has(tuple))
+  tuples
+}
+
+// Counts one for the block itself, one for each member of a set, and one for each key of an
+// exception.
+pub fn Block.length(self) -> Int {
+  1 + @sets.sum(set => set.size) + @exceptions.sum(exception => exception.size)
+}
+
+pub fn expand<K: Key + Copy + Owned, V: Copy + Owned>(blocks: [Block<K, V>]) -> List<Row<K, V>> {
+  var rows = List<Row<K, V>>()
+  for block in blocks {
+    for keys in block.tuples() { rows.push(Row { keys, value: block.value }) }
+  }
+
+  rows
+}
+
+fn is_combination<K: Equal>(sets: [List<K>], tuple: [K]) -> Bool {
+  tuple.size == sets.size and every key in 0..sets.size { sets[key].has(tuple[key]) }
+}
+
+// Lists every way to take one member from each set.
+pub fn combinations<K: Equal + Copy + Owned>(sets: [List<K>]) -> List<List<K>> {
+  claim every tuple: List<K> { result.has(tuple) == is_combination(sets, tuple) }
+
+  var tuples: List<List<K>> = [[]]
+  for key, set in sets {
+    invariant every tuple: List<K> { tuples.has(tuple) == is_combination(sets[..key], tuple) }
+
+    tuples = extended(tuples, set)
+  }
+
+  tuples
+}
+
+// Follows each prefix with each member.
+fn extended<K: Equal + Copy + Owned>(prefixes: [List<K>], members: [K]) -> List<List<K>> {
+  claim every tuple: List<K> {
+    result.has(tuple)
+      == (tuple.size > 0
+        and prefixes.has(tuple[..tuple.size - 1])
+        and members.has(tuple[tuple.size - 1]))
+  }
+
+  var tuples = List<List<K>>()
+  for prefix in prefixes {
+    for member in members { tuples.push(prefix + [member]) }
+  }
+
+  tuples
+}
