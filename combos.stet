@@ -3,15 +3,24 @@
 
 pub module
 
-import ./src/blocks
+part src/blocks
 
-pub type Row<K, V = ()> = blocks.Row<K, V>
-pub type Block<K, V = ()> = blocks.Block<K, V>
+import ./src/input
+import ./src/search
 
-// Returns all the rows that the blocks stand for, a block at a time.
-pub fn expand<K: Key + Copy + Owned, V: Copy + Owned>(folded: [Block<K, V>]) -> List<Row<K, V>> {
-  blocks.expand(folded)
+pub type UnevenRow = input.UnevenRow
+pub type Conflict = input.Conflict
+
+// Folds tuples, which all have to be of one size. A repeated tuple counts once.
+pub fn fold<K: Key + Copy + Owned>(tuples: [List<K>]) -> List<Block<K>> fails UnevenRow {
+  fold_rows(tuples.map(keys => Row { keys, value: () })) catch Conflict(_) {
+    panic("rows with no values can't conflict")
+  }
 }
 
-// Measures how much there is to write. This is what folding tries to make small.
-pub fn length<K, V>(folded: [Block<K, V>]) -> Int { folded.sum(block => block.length()) }
+// Folds tuples that each have a value. Only those with the same value can share a block.
+pub fn fold_rows<K: Key + Copy + Owned, V: Key + Copy + Owned>(
+  rows: [Row<K, V>],
+) -> List<Block<K, V>> fails UnevenRow | Conflict {
+  search.find_blocks(input.values_by_tuple(rows))
+}

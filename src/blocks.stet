@@ -1,11 +1,13 @@
 // What a block is, and which tuples it stands for.
 
+part of combos
+
 // A tuple of keys, and the value that goes with it.
-pub data Row<K, V> { keys: List<K>, value: V }
+pub data Row<K, V = ()> { keys: List<K>, value: V }
 
 // Stands for every tuple that takes one member from each set, apart from the exceptions. All of
 // those tuples have the block's value.
-pub data Block<K, V> { sets: List<List<K>>, exceptions: List<List<K>> = [], value: V }
+pub data Block<K, V = ()> { sets: List<List<K>>, exceptions: List<List<K>> = [], value: V }
 
 // Says whether the tuple is one of those that the block stands for.
 pub fn Block.has<K: Equal, V>(self, tuple: [K]) -> Bool {
@@ -28,6 +30,10 @@ pub fn Block.length(self) -> Int {
   1 + @sets.sum(set => set.size) + @exceptions.sum(exception => exception.size)
 }
 
+// Measures how much there is to write. This is what folding tries to make small.
+pub fn length<K, V>(blocks: [Block<K, V>]) -> Int { blocks.sum(block => block.length()) }
+
+// Returns all the rows that the blocks stand for, a block at a time.
 pub fn expand<K: Key + Copy + Owned, V: Copy + Owned>(blocks: [Block<K, V>]) -> List<Row<K, V>> {
   var rows = List<Row<K, V>>()
   for block in blocks {
@@ -42,7 +48,7 @@ fn is_combination<K: Equal>(sets: [List<K>], tuple: [K]) -> Bool {
 }
 
 // Lists every way to take one member from each set.
-pub fn combinations<K: Equal + Copy + Owned>(sets: [List<K>]) -> List<List<K>> {
+internal fn combinations<K: Equal + Copy + Owned>(sets: [List<K>]) -> List<List<K>> {
   claim every tuple: List<K> { result.has(tuple) == is_combination(sets, tuple) }
 
   var tuples: List<List<K>> = [[]]

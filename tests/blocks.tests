@@ -1,3 +1,5 @@
+import combos { Block }
+
 fn shirts() -> Block<Text, Int> {
   Block { sets: [["S", "M"], ["red", "blue"]], exceptions: [["M", "red"]], value: 12 }
 }
@@ -19,7 +21,7 @@ test "no sets make one empty tuple, and an empty set makes none" {
 
 test "expanding gives each tuple its block's value" {
   hat = Block<Text, Int> { sets: [["L"], ["red"]], value: 5 }
-  expect expand([shirts(), hat]).map(row => "{row.keys.join(" ")} {row.value}")
+  expect combos.expand([shirts(), hat]).map(row => "{row.keys.join(" ")} {row.value}")
     == ["S red 12", "S blue 12", "M blue 12", "L red 5"]
 }
 

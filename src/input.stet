@@ -1,0 +1,40 @@
+// Refuses rows that no blocks could stand for, and drops repeats from the rest.
+
+import ../combos { Row }
+
+// The row at this index doesn't have as many keys as the first row.
+pub data UnevenRow { row: Size }
+
+// The rows at these indexes have the same keys and different values, so their blocks would overlap.
+pub data Conflict { earlier: Size, later: Size }
+
+UnevenRow is Shown {
+  fn text(self) -> Text {
+    "the row at index {@row} doesn't have as many keys as the first row"
+  }
+}
+
+Conflict is Shown {
+  fn text(self) -> Text {
+    "the rows at indexes {@earlier} and {@later} have the same keys but different values"
+  }
+}
+
+// Returns the value of each distinct tuple, in the order of the rows.
+pub fn values_by_tuple<K: Key + Copy + Owned, V: Equal + Copy + Owned>(
+  rows: [Row<K, V>],
+) -> Map<List<K>, V> fails UnevenRow | Conflict {
+  if rows.find_where(row => row.keys.size != rows[0].keys.size) is some(row) {
+    fail UnevenRow { row }
+  }
+
+  var values = Map<List<K>, V>()
+  for later, row in rows {
+    if values.get_or_insert(row.keys, row.value) != row.value {
+      earlier = rows.find_where(other => other.keys == row.keys) else panic("a row has these keys")
+      fail Conflict { earlier, later }
+    }
+  }
+
+  values
+}

@@ -1,0 +1,45 @@
+// The rules, written plainly from the spec. They call nothing of the package's.
+
+import combos { Block, Row }
+
+// Reads tuples such as "ax ay", where each character is a key.
+pub fn tuples(words: Str) -> List<List<Char>> { words.words().map(word => word.char_list()) }
+
+// Writes each block as in "ab*xy-by", which is a or b with x or y, except b with y.
+pub fn spelled<V>(folded: [Block<Char, V>]) -> List<Text> {
+  folded.map(
+    block => ([block.sets.map(letters).join("*")] + block.exceptions.map(letters)).join("-")
+  )
+}
+
+fn letters(chars: [Char]) -> Text { chars.map(char => "{char}").join("") }
+
+pub fn all_combinations(sets: [List<Int>]) -> List<List<Int>> {
+  first = sets.first() else return [[]]
+  rests = all_combinations(sets[1..])
+  first.flat_map(member => rests.map(rest => [member] + rest))
+}
+
+pub fn expect_rules(rows: [Row<Int, Int>], folded: [Block<Int, Int>]) {
+  var expanded = List<Row<Int, Int>>()
+  for block in folded {
+    all = all_combinations(block.sets)
+    kept = all.filter(keys => not block.exceptions.has(keys))
+    expect kept.size > 0 and kept.size + block.exceptions.size == all.size
+    expanded.append(kept.map(keys => Row { keys, value: block.value }))
+  }
+
+  expect Set.of(expanded) == Set.of(rows)
+  expect Set.of(expanded.map(row => row.keys)).size == expanded.size
+
+  plain = folded.filter(block => block.exceptions.is_empty())
+  for at, a in plain {
+    for b in plain[..at] { expect a.value != b.value or differing_keys(a, b) > 1 }
+  }
+}
+
+fn differing_keys(a: Block<Int, Int>, b: Block<Int, Int>) -> Int {
+  var count = 0
+  for key, set in a.sets { count += Int(Set.of(set) != Set.of(b.sets[key])) }
+  count
+}
