@@ -6,6 +6,7 @@ pub module
 part src/blocks
 
 import ./src/input
+import ./src/rules
 import ./src/search
 
 pub type UnevenRow = input.UnevenRow
@@ -13,14 +14,37 @@ pub type Conflict = input.Conflict
 
 // Folds tuples, which all have to be of one size. A repeated tuple counts once.
 pub fn fold<K: Key + Copy + Owned>(tuples: [List<K>]) -> List<Block<K>> fails UnevenRow {
-  fold_rows(tuples.map(keys => Row { keys, value: () })) catch Conflict(_) {
-    panic("rows with no values can't conflict")
+  claim fails == any tuple in tuples { tuple.size != tuples[0].size }
+  claim if succeeds {
+    every tuple: List<K> {
+      tuples.has(tuple) == any block in result { block.has(tuple) }
+    }
   }
+
+  claim if succeeds { rules.never_overlap(result) and rules.never_repeat(result) }
+  claim if succeeds { rules.are_fully_merged(result) }
+
+  rows = tuples.map(keys => Row { keys, value: () })
+  blocks = fold_rows(rows) catch Conflict(_) { panic("rows with no values can't conflict") }
+  prove every tuple: List<K> {
+    tuples.has(tuple) == rows.has(Row { keys: tuple, value: () })
+  }
+
+  blocks
 }
 
 // Folds tuples that each have a value. Only those with the same value can share a block.
 pub fn fold_rows<K: Key + Copy + Owned, V: Key + Copy + Owned>(
   rows: [Row<K, V>],
 ) -> List<Block<K, V>> fails UnevenRow | Conflict {
-  search.find_blocks(input.values_by_tuple(rows))
+  claim fails == not input.can_be_folded(rows)
+  claim if succeeds { rules.stand_for(result, rows) }
+  claim if succeeds { rules.never_overlap(result) and rules.never_repeat(result) }
+  claim if succeeds { rules.are_fully_merged(result) }
+
+  values = input.values_by_tuple(rows)
+  blocks = search.find_blocks(values)
+  if not rules.check_tuples(blocks, values) { panic("the blocks don't match the rows") }
+  if not rules.check_merged(blocks) { panic("two blocks should have been merged") }
+  blocks
 }

@@ -34,7 +34,13 @@ pub fn Block.length(self) -> Int {
 pub fn length<K, V>(blocks: [Block<K, V>]) -> Int { blocks.sum(block => block.length()) }
 
 // Returns all the rows that the blocks stand for, a block at a time.
-pub fn expand<K: Key + Copy + Owned, V: Copy + Owned>(blocks: [Block<K, V>]) -> List<Row<K, V>> {
+pub fn expand<K: Key + Copy + Owned, V: Equal + Copy + Owned>(
+  blocks: [Block<K, V>],
+) -> List<Row<K, V>> {
+  claim every row: Row<K, V> {
+    result.has(row) == any block in blocks { block.has(row.keys) and block.value == row.value }
+  }
+
   var rows = List<Row<K, V>>()
   for block in blocks {
     for keys in block.tuples() { rows.push(Row { keys, value: block.value }) }

@@ -1,0 +1,238 @@
+// The rules that every result keeps, and a check for each. Nothing is proved about the search, so
+// it's free to change. Each of its results has to pass these checks, which are proved.
+
+import ../combos { Block, Row }
+
+// The blocks stand for these rows, with their values, and for nothing else.
+pub spec fn stand_for<K: Equal, V: Equal>(blocks: [Block<K, V>], rows: [Row<K, V>]) -> Bool {
+  every row: Row<K, V> {
+    rows.has(row) == any block in blocks { block.has(row.keys) and block.value == row.value }
+  }
+}
+
+// No tuple is in two blocks, even with different values.
+pub spec fn never_overlap<K: Equal, V>(blocks: [Block<K, V>]) -> Bool {
+  every j in 0..blocks.size {
+    every i in 0..j {
+      every tuple: List<K> { not (blocks[i].has(tuple) and blocks[j].has(tuple)) }
+    }
+  }
+}
+
+// No block lists a tuple twice.
+pub spec fn never_repeat<K: Key + Copy + Owned, V>(blocks: [Block<K, V>]) -> Bool {
+  every block in blocks {
+    if block.tuples() returns tuples { has_no_repeats(tuples) }
+  }
+}
+
+spec fn has_no_repeats<T: Equal>(items: [T]) -> Bool {
+  every j in 0..items.size {
+    every i in 0..j { items[i] != items[j] }
+  }
+}
+
+// No two blocks without exceptions share a value and differ along just one key.
+pub spec fn are_fully_merged<K: Equal, V: Equal>(blocks: [Block<K, V>]) -> Bool {
+  every j in 0..blocks.size {
+    every i in 0..j {
+      every key in 0..blocks[j].sets.size { not can_merge(blocks[i], blocks[j], key) }
+    }
+  }
+}
+
+spec fn can_merge<K: Equal, V: Equal>(a: Block<K, V>, b: Block<K, V>, key: Int) -> Bool {
+  a.exceptions.is_empty()
+    and b.exceptions.is_empty()
+    and a.value == b.value
+    and a.sets.size == b.sets.size
+    and every other in 0..a.sets.size { other == key or same_members(a.sets[other], b.sets[other]) }
+}
+
+spec fn same_members<K: Equal>(a: [K], b: [K]) -> Bool {
+  (every member in a { b.has(member) }) and every member in b { a.has(member) }
+}
+
+// Checks that the blocks list each of these tuples once, with its value, and list no other.
+pub fn check_tuples<K: Key + Copy + Owned, V: Equal>(
+  blocks: [Block<K, V>],
+  values: Map<List<K>, V>,
+) -> Bool {
+  claim if result { never_overlap(blocks) and never_repeat(blocks) }
+  claim if result {
+    every block in blocks {
+      every tuple: List<K> {
+        if block.has(tuple) { values.get(tuple) == block.value }
+      }
+    }
+  }
+
+  claim if result {
+    every tuple, _ in values {
+      any block in blocks { block.has(tuple) }
+    }
+  }
+
+  var listed = Set<List<K>>()
+  for at, block in blocks {
+    invariant every tuple: List<K> {
+      listed.has(tuple) == any i in 0..at { blocks[i].has(tuple) }
+    }
+
+    invariant never_overlap(blocks[..at]) and never_repeat(blocks[..at])
+    invariant every i in 0..at {
+      every tuple: List<K> {
+        if blocks[i].has(tuple) { values.get(tuple) == blocks[i].value }
+      }
+    }
+
+    tuples = block.tuples()
+    if tuples.any(tuple => values.get(tuple) != block.value) { return false }
+    if not add_all_new(edit listed, tuples) { return false }
+  }
+
+  values.all((tuple, _) => listed.has(tuple))
+}
+
+// Adds items to a set, and stops with false at one that's there already.
+fn add_all_new<T: Key + Copy + Owned>(edit set: Set<T>, items: [T]) -> Bool {
+  claim if result {
+    every item in items { not (old set).has(item) }
+  }
+
+  claim if result {
+    every item: T { set.has(item) == ((old set).has(item) or items.has(item)) }
+  }
+
+  for at, item in items {
+    invariant every x: T { set.has(x) == ((old set).has(x) or items[..at].has(x)) }
+    invariant has_no_repeats(items[..at]) and every i in 0..at { not (old set).has(items[i]) }
+
+    if not set.add(item) { return false }
+  }
+
+  true
+}
+
+// Checks that no two blocks could be merged. Comparing every pair would be slow, so this gives each
+// set a label, and looks for two blocks whose labels are the same when one key is left out.
+pub fn check_merged<K: Key + Copy + Owned, V: Key + Copy + Owned>(blocks: [Block<K, V>]) -> Bool {
+  claim if result { are_fully_merged(blocks) }
+
+  catalog = Catalog.of_blocks(blocks)
+  labels = blocks.map(block => block.sets.map(set => catalog.label(set)))
+  prove every j in 0..blocks.size {
+    every i in 0..j {
+      every k in 0..min(blocks[i].sets.size, blocks[j].sets.size) {
+        if same_members(blocks[i].sets[k], blocks[j].sets[k]) { labels[i][k] == labels[j][k] }
+      }
+    }
+  } by {
+    same_label(catalog, blocks[i].sets[k], blocks[j].sets[k])
+  }
+
+  key_count = blocks.map(block => block.sets.size).max() else return true
+  for key in 0..key_count {
+    if not check_merged_along(key, blocks, labels) { return false }
+  }
+
+  true
+}
+
+fn check_merged_along<K: Equal, V: Key + Copy + Owned>(
+  key: Size,
+  blocks: [Block<K, V>],
+  labels: [List<Int?>],
+) -> Bool {
+  proved require labels.size == blocks.size
+  proved require every i in 0..blocks.size { labels[i].size == blocks[i].sets.size }
+  proved require every j in 0..blocks.size {
+    every i in 0..j {
+      every k in 0..min(blocks[i].sets.size, blocks[j].sets.size) {
+        if same_members(blocks[i].sets[k], blocks[j].sets[k]) { labels[i][k] == labels[j][k] }
+      }
+    }
+  }
+
+  claim if result {
+    every j in 0..blocks.size {
+      every i in 0..j {
+        key >= blocks[j].sets.size or not can_merge(blocks[i], blocks[j], key)
+      }
+    }
+  }
+
+  var seen = Set<(V, List<Int?>)>()
+  for at, block in blocks {
+    invariant every i in 0..at {
+      if blocks[i].exceptions.is_empty() and key < blocks[i].sets.size {
+        seen.has((blocks[i].value, without_label(labels[i], key)))
+      }
+    }
+
+    invariant every j in 0..at {
+      every i in 0..j {
+        key >= blocks[j].sets.size or not can_merge(blocks[i], blocks[j], key)
+      }
+    }
+
+    if not block.exceptions.is_empty() or key >= block.sets.size { continue }
+    others = without_label(labels[at], key)
+    prove every i in 0..at {
+      if can_merge(blocks[i], block, key) { without_label(labels[i], key) == others }
+    }
+
+    if not seen.put((block.value, others)) { return false }
+  }
+
+  true
+}
+
+fn without_label(labels: [Int?], key: Size) -> List<Int?> {
+  var others = copy labels
+  others[key] = none
+  others
+}
+
+// Labels sets by their members, whatever order those are in.
+type Catalog<K: Key> { members: Set<K>, spellings: Set<List<Int>> }
+
+fn Catalog.of_blocks<K: Key + Copy + Owned, V>(blocks: [Block<K, V>]) -> Catalog<K> {
+  var members = Set<K>(), spellings = Set<List<Int>>()
+  for block in blocks {
+    for set in block.sets {
+      members.extend(set)
+      spellings.put(spelling(set, members))
+    }
+  }
+
+  Catalog { members, spellings }
+}
+
+fn Catalog.label(self, set: [K]) -> Int? { @spellings.position(spelling(set, @members)) }
+
+fn spelling<K: Key>(set: [K], members: Set<K>) -> List<Int> {
+  claim every j in 0..result.size {
+    every i in 0..j { result[i] < result[j] }
+  }
+
+  claim every n in result {
+    any member in set { members.position(member) == n }
+  }
+
+  claim every member in set {
+    if members.position(member) is some(n) { result.has(n) }
+  }
+
+  var positions = set.filter_map(member => members.position(member))
+  positions.sort()
+  positions.dedup()
+  positions
+}
+
+proof fn same_label<K: Key + Copy>(catalog: Catalog<K>, a: [K], b: [K]) {
+  require same_members(a, b)
+  claim catalog.label(a) == catalog.label(b)
+
+  same_members_sorted(spelling(a, catalog.members), spelling(b, catalog.members), (x, y) => x < y)
+}

@@ -1,0 +1,31 @@
+// The proofs say that the checks let no bad result through. These also show good ones passing.
+
+fn block(take sets: List<List<Int>>, value: Int = 0) -> Block<Int, Int> { Block { sets, value } }
+
+fn three_tuples() -> Map<List<Int>, Int> { Map.of_pairs([([1, 1], 0), ([1, 2], 0), ([2, 1], 0)]) }
+
+test "blocks that list just the right tuples pass" {
+  expect check_tuples([block([[1], [1, 2]]), block([[2], [1]])], three_tuples())
+  expect check_tuples([Block { ..block([[1, 2], [1, 2]]), exceptions: [[2, 2]] }], three_tuples())
+}
+
+test "a tuple that's lost, added, repeated or given another value is caught" {
+  row = block([[1], [1, 2]])
+  expect not check_tuples([row], three_tuples())
+  expect not check_tuples([block([[1, 2], [1, 2]])], three_tuples())
+  expect not check_tuples([row, block([[1, 2], [1]])], three_tuples())
+  expect not check_tuples([row, block([[2, 2], [1]])], three_tuples())
+  expect not check_tuples([row, block([[2], [1]], value: 9)], three_tuples())
+}
+
+test "blocks that could merge are caught, whatever order their sets are in" {
+  expect not check_merged([block([[1], [1, 2]]), block([[2], [2, 1]])])
+  expect not check_merged([block([[1, 2], [1]]), block([[2, 1], [2]])])
+}
+
+test "another value, a second difference or an exception keeps two blocks apart" {
+  row = block([[1], [1, 2]])
+  expect check_merged([row, block([[2], [1, 2]], value: 9)])
+  expect check_merged([row, block([[2], [1, 3]])])
+  expect check_merged([row, Block { ..block([[2], [1, 2]]), exceptions: [[2, 2]] }])
+}
