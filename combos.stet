@@ -12,8 +12,19 @@ import ./src/search
 pub type UnevenRow = input.UnevenRow
 pub type Conflict = input.Conflict
 
+pub type OrderCount = Size where it >= 1
+
+pub data Options {
+  // How many orders of the keys to follow at once. The default covers every order of four keys.
+  // Time and memory grow with it.
+  max_orders: OrderCount = 24,
+}
+
 // Folds tuples, which all have to be of one size. A repeated tuple counts once.
-pub fn fold<K: Key + Copy + Owned>(tuples: [List<K>]) -> List<Block<K>> fails UnevenRow {
+pub fn fold<K: Key + Copy + Owned>(
+  tuples: [List<K>],
+  options: Options = Options {},
+) -> List<Block<K>> fails UnevenRow {
   claim fails == any tuple in tuples { tuple.size != tuples[0].size }
   claim if succeeds {
     every tuple: List<K> {
@@ -25,7 +36,10 @@ pub fn fold<K: Key + Copy + Owned>(tuples: [List<K>]) -> List<Block<K>> fails Un
   claim if succeeds { rules.are_fully_merged(result) }
 
   rows = tuples.map(keys => Row { keys, value: () })
-  blocks = fold_rows(rows) catch Conflict(_) { panic("rows with no values can't conflict") }
+  blocks = fold_rows(rows, options) catch Conflict(_) {
+    panic("rows with no values can't conflict")
+  }
+
   prove every tuple: List<K> {
     tuples.has(tuple) == rows.has(Row { keys: tuple, value: () })
   }
@@ -36,6 +50,7 @@ pub fn fold<K: Key + Copy + Owned>(tuples: [List<K>]) -> List<Block<K>> fails Un
 // Folds tuples that each have a value. Only those with the same value can share a block.
 pub fn fold_rows<K: Key + Copy + Owned, V: Key + Copy + Owned>(
   rows: [Row<K, V>],
+  options: Options = Options {},
 ) -> List<Block<K, V>> fails UnevenRow | Conflict {
   claim fails == not input.can_be_folded(rows)
   claim if succeeds { rules.stand_for(result, rows) }
@@ -43,7 +58,7 @@ pub fn fold_rows<K: Key + Copy + Owned, V: Key + Copy + Owned>(
   claim if succeeds { rules.are_fully_merged(result) }
 
   values = input.values_by_tuple(rows)
-  blocks = search.find_blocks(values)
+  blocks = search.find_blocks(values, options)
   if not rules.check_tuples(blocks, values) { panic("the blocks don't match the rows") }
   if not rules.check_merged(blocks) { panic("two blocks should have been merged") }
   blocks

@@ -16,14 +16,56 @@ type SetTable = Set<List<Id>>
 // Blocks that are being merged. Each is a run of `key_count` cells, which hold its sets.
 type Layout { key_count: Size, cells: List<SetId> }
 
-// The tuples have to be distinct and of one size, and there has to be at least one.
-pub fn fold(tuples: [List<Id>]) -> List<IdBlock> {
+// One order of the keys, as far as it has been followed.
+type Attempt { layout: Layout, length: Int, keys_left: List<Size> }
+
+// Follows up to `max_orders` orders of the keys side by side, dropping those that have saved the
+// least whenever there are more. Returns the shortest result. The tuples have to be distinct and of
+// one size, and there has to be at least one.
+pub fn fold(tuples: [List<Id>], max_orders: Size) -> List<IdBlock> {
   if tuples is [only] { return [Block { sets: only.map(id => [id]), value: () }] }
 
   var sets = SetTable()
-  var layout = Layout.of_tuples(tuples, edit sets)
-  for key in 0..layout.key_count { layout = layout.merged_along(key, edit sets) }
-  layout.blocks(sets)
+  start = Layout.of_tuples(tuples, edit sets)
+  all_keys = List.filled_by(start.key_count, key => Size(key))
+  var open: List<Attempt> = [
+    Attempt { length: start.length(sets), layout: start, keys_left: all_keys },
+  ]
+  var finished = List<Attempt>()
+  while not open.is_empty() {
+    for attempt in replace(edit open, []) {
+      followers = attempt.followers(edit sets)
+      if followers.is_empty() { keep_shortest(edit finished, [attempt], 1) }
+      keep_shortest(edit open, followers, max_orders)
+    }
+  }
+
+  finished[0].layout.blocks(sets)
+}
+
+// Tries each key that's left as the next one. A key that merges nothing now never will, for the
+// reason at the top of this file, so it's dropped.
+fn Attempt.followers(self, edit sets: SetTable) -> List<Attempt> {
+  var layouts = Map<Size, Layout>()
+  for key in @keys_left {
+    layout = @layout.merged_along(key, edit sets)
+    if layout.cells.size < @layout.cells.size { layouts[key] = layout }
+  }
+
+  useful_keys = layouts.keys()
+  var followers = List<Attempt>()
+  for (key, layout) in layouts.into_list() {
+    keys_left = useful_keys.filter(other => other != key)
+    followers.push(Attempt { length: layout.length(sets), layout, keys_left })
+  }
+
+  followers
+}
+
+fn keep_shortest(edit kept: List<Attempt>, take more: List<Attempt>, count: Size) {
+  kept.append(more)
+  kept.sort_by(attempt => (attempt.length, attempt.layout.cells.size))
+  kept.truncate(count)
 }
 
 // Gives each tuple a block of its own.
@@ -55,6 +97,11 @@ fn Layout.merged_along(self, key: Size, edit sets: SetTable) -> Layout {
   }
 
   Layout { key_count: @key_count, cells }
+}
+
+// The length that the blocks would have.
+fn Layout.length(self, sets: SetTable) -> Int {
+  @cells.size / @key_count + @cells.sum(set => sets.key_at(set).size)
 }
 
 fn Layout.blocks(self, sets: SetTable) -> List<IdBlock> {
