@@ -15,6 +15,9 @@ pub type Conflict = input.Conflict
 pub type OrderCount = Size where it >= 1
 
 pub data Options {
+  // The most exceptions that one block may have. With 0, each block is all of its combinations.
+  max_exceptions: Size = 3,
+
   // How many orders of the keys to follow at once. The default covers every order of four keys.
   // Time and memory grow with it.
   max_orders: OrderCount = 24,

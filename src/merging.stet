@@ -20,11 +20,9 @@ type Layout { key_count: Size, cells: List<SetId> }
 type Attempt { layout: Layout, length: Int, keys_left: List<Size> }
 
 // Follows up to `max_orders` orders of the keys side by side, dropping those that have saved the
-// least whenever there are more. Returns the shortest result. The tuples have to be distinct and of
-// one size, and there has to be at least one.
-pub fn fold(tuples: [List<Id>], max_orders: Size) -> List<IdBlock> {
-  if tuples is [only] { return [Block { sets: only.map(id => [id]), value: () }] }
-
+// least whenever there are more. Then passes the blocks of each to `visit`, shortest first. The
+// tuples have to be distinct and of one size, and there have to be at least two.
+pub fn each_result(tuples: [List<Id>], max_orders: Size, visit: fn(take List<IdBlock>)) {
   var sets = SetTable()
   start = Layout.of_tuples(tuples, edit sets)
   all_keys = List.filled_by(start.key_count, key => Size(key))
@@ -35,12 +33,12 @@ pub fn fold(tuples: [List<Id>], max_orders: Size) -> List<IdBlock> {
   while not open.is_empty() {
     for attempt in replace(edit open, []) {
       followers = attempt.followers(edit sets)
-      if followers.is_empty() { keep_shortest(edit finished, [attempt], 1) }
+      if followers.is_empty() { keep_shortest(edit finished, [attempt], max_orders) }
       keep_shortest(edit open, followers, max_orders)
     }
   }
 
-  finished[0].layout.blocks(sets)
+  for attempt in finished { visit(attempt.layout.blocks(sets)) }
 }
 
 // Tries each key that's left as the next one. A key that merges nothing now never will, for the

@@ -2,6 +2,7 @@
 
 import ../combos { Block, Options }
 import ./ids { Id, IdBlock, Numbering }
+import ./joining { Joiner }
 import ./merging
 
 // The tuples have to be of one size.
@@ -25,7 +26,22 @@ pub fn find_blocks<K: Key + Copy + Owned, V: Key + Copy + Owned>(
 
 // Folds tuples that share a value.
 fn fold_group(tuples: [List<Id>], options: Options) -> List<IdBlock> {
-  var folded = merging.fold(tuples, options.max_orders)
-  folded.sort_by(block => block.sets[..])
-  folded
+  if tuples is [only] { return [Block { sets: only.map(id => [id]), value: () }] }
+
+  // The first to be offered wins a tie, so exceptions are only used if they beat every order.
+  joiner = Joiner.new(tuples, options.max_exceptions)
+  var shortest = List<IdBlock>()
+  merging.each_result(
+    tuples,
+    options.max_orders,
+    merged => offer(edit shortest, joiner.join(merged)),
+  )
+  if joiner.join_all(shortest) is some(block) { offer(edit shortest, [block]) }
+
+  shortest.sort_by(block => block.sets[..])
+  shortest
+}
+
+fn offer(edit shortest: List<IdBlock>, take blocks: List<IdBlock>) {
+  if shortest.is_empty() or combos.length(blocks) < combos.length(shortest) { shortest = blocks }
 }

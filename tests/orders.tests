@@ -42,7 +42,8 @@ test "with four keys, the result is as short as the best of all 24 orders" {
   orders =
     all_combinations(List.filled(4, [0, 1, 2, 3].list())).filter(order => Set.of(order).size == 4)
 
-  expect combos.length(combos.fold(given)) == orders.map(order => plain_length(given, order)).min()
+  expect combos.length(combos.fold(given, Options { max_exceptions: 0 }))
+    == orders.map(order => plain_length(given, order)).min()
 }
 
 test "the rules hold when there are more orders than can be followed" {

@@ -1,0 +1,197 @@
+// Joins blocks into one that has a few exceptions, wherever that's shorter.
+//
+// An exception is always a tuple that doesn't have the block's value, so a reader never finds one
+// taken back by another block. It follows that a join never makes a block without exceptions: the
+// blocks would have been all the combinations of its sets, and so been merged before.
+
+import ../combos { Block }
+import ./ids { Id, IdBlock }
+
+// How many of its neighbors each block is compared with. Comparing every pair would take quadratic
+// time, and a pair that's missed only leaves the result longer.
+const neighbor_count = 16
+
+// A block, with what's needed to compare it quickly. `hashes` has one for each set, and `hash` is
+// all of them combined.
+type Piece { block: IdBlock, tuple_count: Int, hashes: List<u64>, hash: u64 }
+
+// All the tuples that have the blocks' value, and the most exceptions that a block may have.
+pub type Joiner { tuples: Set<List<Id>>, max_exceptions: Size }
+
+pub fn Joiner.new(tuples: [List<Id>], max_exceptions: Size) -> Joiner {
+  Joiner { tuples: Set.of(tuples), max_exceptions }
+}
+
+// Joins pairs of blocks until it finds no more. The blocks have to stand for the joiner's tuples.
+pub fn Joiner.join(self, take blocks: List<IdBlock>) -> List<IdBlock> {
+  if blocks.size < 2 or @max_exceptions == 0 { return blocks }
+
+  key_count = blocks[0].sets.size
+  var pieces = blocks.map(block => Piece.new(block))
+  loop {
+    decreases pieces.size
+
+    count_before = pieces.size
+    has_several =
+      List.filled_by(key_count, key => pieces.any(piece => piece.block.sets[key].size > 1))
+    for second in 0..key_count {
+      for first in 0..second {
+        // With one member for both keys, half of a joined block would be exceptions.
+        if has_several[first] or has_several[second] { pieces = @join_along(pieces, first, second) }
+      }
+    }
+
+    if pieces.size >= count_before { return pieces.map(piece => piece.block) }
+  }
+}
+
+// Returns one block in place of all these, or none if it would need too many exceptions. Joining
+// by pairs can get stuck short of it.
+pub fn Joiner.join_all(self, blocks: [IdBlock]) -> IdBlock? {
+  if blocks.size < 2 { return none }
+
+  sets =
+    List.filled_by(blocks[0].sets.size, key => as_set(blocks.flat_map(block => block.sets[key])))
+  exception_count = (try combination_count(sets)) - @tuples.size
+
+  // The second test saves listing a vast number of exceptions that couldn't be shorter anyway.
+  if exception_count > @max_exceptions or exception_count > combos.length(blocks) { return none }
+  exceptions = combos.combinations(sets).filter(tuple => not @tuples.has(tuple))
+  Block { sets, exceptions, value: () }
+}
+
+// Joins pieces that differ along only these two keys. A join of pieces that differed along more
+// would seldom have few enough exceptions.
+fn Joiner.join_along(self, take pieces: List<Piece>, first: Size, second: Size) -> List<Piece> {
+  var groups = Map<u64, List<Piece>>()
+  for piece in take pieces {
+    groups.get_or_insert(piece.hash ^ piece.hashes[first] ^ piece.hashes[second], []).push(piece)
+  }
+
+  var joined = List<Piece>()
+  for (_, group) in groups.into_list() { joined.append(@join_group(group, first, second)) }
+  joined
+}
+
+fn Joiner.join_group(self, take group: List<Piece>, first: Size, second: Size) -> List<Piece> {
+  if group.size <= neighbor_count { return @join_neighbors(group) }
+
+  // Sets that are nearly the same usually begin or end alike, so sorting brings them together.
+  for key in [first, second] {
+    group.sort_by(piece => piece.block.sets[key][..])
+    group = @join_neighbors(group)
+    group.sort_by_int(piece => piece.block.sets[key].last() else panic("a set is never empty"))
+    group = @join_neighbors(group)
+  }
+
+  group
+}
+
+// Joins each piece to whichever of those just before it saves the most.
+fn Joiner.join_neighbors(self, take pieces: List<Piece>) -> List<Piece> {
+  if pieces.size < 2 { return pieces }
+
+  var kept = List<Piece>()
+  for piece in take pieces {
+    var best: (Int, IdBlock)? = none, best_saving = 0
+    for at in max(kept.size - neighbor_count, 0)..kept.size {
+      saving = @saving(kept[at], piece) else continue
+      if saving > best_saving and @joined(kept[at], piece) is some(block) {
+        (best, best_saving) = ((at, block), saving)
+      }
+    }
+
+    if take best is some((at, block)) {
+      _ = kept.remove(at)
+      kept.push(Piece.new(block))
+    } else {
+      kept.push(piece)
+    }
+  }
+
+  kept
+}
+
+// Returns how much shorter one block would be than these two, or none if it would need too many
+// exceptions.
+fn Joiner.saving(self, a: Piece, b: Piece) -> Int? {
+  tuple_count = a.tuple_count + b.tuple_count
+  var product = 1, member_count = 0
+  for key, set in a.block.sets {
+    size = union_size(set, b.block.sets[key])
+    product = try product.checked_mul(size)
+    member_count += size
+  }
+
+  exception_count = product - tuple_count
+  if exception_count > @max_exceptions { return none }
+  a.block.length() + b.block.length() - (1 + member_count + exception_count * a.block.sets.size)
+}
+
+// Returns one block for the tuples of both pieces, or none if it would cut into a third piece.
+fn Joiner.joined(self, a: Piece, b: Piece) -> IdBlock? {
+  // Only the combinations outside one piece are visited, so let that be the larger one.
+  large = if a.tuple_count >= b.tuple_count { a.block } else { b.block }
+
+  var sets = copy large.sets, exceptions = copy large.exceptions, gained = 0
+  for key in 0..sets.size {
+    members = as_set(a.block.sets[key] + b.block.sets[key])
+    sets[key] = members.filter(id => not has_id(large.sets[key], id))
+    for tuple in combos.combinations(sets) {
+      if @tuples.has(tuple) { gained += 1 } else { exceptions.push(tuple) }
+    }
+
+    sets[key] = members
+  }
+
+  // Any tuple that's gained, beyond the smaller piece's own, belongs to another.
+  if gained > min(a.tuple_count, b.tuple_count) { return none }
+  exceptions.sort()
+  Block { sets, exceptions, value: () }
+}
+
+fn Piece.new(take block: IdBlock) -> Piece {
+  var hashes = List<u64>(), hash: u64 = 0
+  for key, set in block.sets {
+    hashes.push(hash_of(key, set))
+    hash ^= hashes[key]
+  }
+
+  count = combination_count(block.sets) else panic("a block's combinations have all been listed")
+  Piece { tuple_count: count - block.exceptions.size, block, hashes, hash }
+}
+
+// Returns none if there are too many to count.
+fn combination_count(sets: [List<Id>]) -> Int? {
+  var count = 1
+  for set in sets { count = try count.checked_mul(set.size) }
+  count
+}
+
+// A collision does no harm, since it only has two pieces compared that needn't have been.
+fn hash_of(key: Size, set: [Id]) -> u64 {
+  var hash = scrambled(u64(key) + 1)
+  for id in set { hash = scrambled(hash +% u64(id)) }
+  hash
+}
+
+fn scrambled(n: u64) -> u64 {
+  product = n *% 0x9e37_79b9_7f4a_7c15
+  product ^ (product >> 29)
+}
+
+fn has_id(set: [Id], id: Id) -> Bool { set.get(set.partition_point(other => other < id)) == id }
+
+fn as_set(take members: List<Id>) -> List<Id> {
+  members.sort()
+  members.dedup()
+  members
+}
+
+fn union_size(a: [Id], b: [Id]) -> Int {
+  if a.size < b.size {
+    b.size + a.count(id => not has_id(b, id))
+  } else {
+    a.size + b.count(id => not has_id(a, id))
+  }
+}
