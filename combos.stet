@@ -66,3 +66,15 @@ pub fn fold_rows<K: Key + Copy + Owned, V: Key + Copy + Owned>(
   if not rules.check_merged(blocks) { panic("two blocks should have been merged") }
   blocks
 }
+
+// Folds the caller's own items. Each function in `keys` reads one key of an item, and `value_of`
+// reads its value. A Conflict gives the indexes of two items.
+pub fn fold_items<Item, K: Key + Copy + Owned, V: Key + Copy + Owned>(
+  items: [Item],
+  keys: [fn(Item) -> K],
+  value_of: fn(Item) -> V,
+  options: Options = Options {},
+) -> List<Block<K, V>> fails Conflict {
+  rows = items.map(item => Row { keys: keys.map(key_of => key_of(item)), value: value_of(item) })
+  fold_rows(rows, options) catch UnevenRow(_) { panic("every row has one key for each function") }
+}
