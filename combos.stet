@@ -3,7 +3,7 @@
 
 pub module
 
-part src/blocks
+part src/blocks, src/ranges
 
 import ./src/input
 import ./src/rules

@@ -10,3 +10,12 @@ pub fn fold_then_expand(rows: [Row<Text, Int>]) -> List<Row<Text, Int>> fails Un
 
   combos.expand(combos.fold_rows(rows))
 }
+
+// A run has a member at every position between its ends, so a range adds nothing to the set.
+pub fn number_runs(set: [Int]) -> List<List<Int>> {
+  claim every run in result {
+    run.size > 0 and every number in run[0]..=run[run.size - 1] { set.has(number) }
+  }
+
+  combos.runs(set, number => number)
+}
