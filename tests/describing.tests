@@ -1,0 +1,64 @@
+import combos { Block, Column, whole_number }
+
+fn columns() -> List<Column<Text>> {
+  [
+    Column.listed("size", ["S", "M", "L", "XL", "XXL"]),
+    Column.plain("color"),
+    Column.numbered("warehouse", whole_number),
+  ]
+}
+
+test "ordered keys are shown as ranges, and exceptions come last" {
+  block = Block<Text> {
+    sets: [["L", "S", "M"], ["red", "blue", "green"], ["11", "1", "9", "2", "10", "5"]],
+    exceptions: [["S", "red", "1"], ["M", "blue", "9"]],
+    value: (),
+  }
+
+  expect block.describe(columns())
+    == "size S..L; color red, blue, green; warehouse 1, 2, 5, 9..11; except (S, red, 1), (M, blue, 9)"
+}
+
+fn described(take set: List<Text>, take column: Column<Text>) -> Text {
+  Block { sets: [set], value: () }.describe([column])
+}
+
+test "a range doesn't cross a member that the set lacks" {
+  expect described(["S", "L", "XL", "XXL"], columns()[0]) == "size S, L..XXL"
+}
+
+test "a member that isn't on the scale is still shown" {
+  expect described(["kids", "S", "M", "L"], columns()[0]) == "size S..L, kids"
+}
+
+test "a key with no order has no ranges, and needs no name" {
+  expect described(["3", "1", "2"], Column.plain("")) == "3, 1, 2"
+}
+
+test "a member that could be misread is quoted" {
+  members: List<Text> = [
+    "1..5", "a, b", "", " x", "x.", "a;b", "(", "6\"", "a\nb", "1.5", "navy blue",
+  ]
+  expect described(members, Column.plain(""))
+    == `"1..5", "a, b", "", " x", "x.", "a;b", "(", "6\"", "a\nb", 1.5, navy blue`
+}
+
+fn itself(number: Int) -> Int? { number }
+
+test "members needn't be text" {
+  block = Block<Int> { sets: [[-1, -2, -3, 1]], value: () }
+  expect block.describe([Column.numbered("floor", itself)]) == "floor -3..-1, 1"
+}
+
+test "reading the ranges back gives the set" (drawn: Set<u8>) {
+  numbers = Set.of(drawn.map(n => Int(n % 32)) + [40])
+  var found = List<Int>()
+  for part in described(numbers.map(n => "{n}"), Column.numbered("", whole_number))
+      .split_text(", ") {
+    (first, last) = part.cut_text("..")
+    [from, to] = [first, last else first].filter_map(end => end.to_int()) else panic("not a number")
+    for n in from..=to { found.push(n) }
+  }
+
+  expect found == numbers.keys().sorted()
+}
