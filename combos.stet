@@ -75,6 +75,14 @@ pub fn fold_items<Item, K: Key + Copy + Owned, V: Key + Copy + Owned>(
   value_of: fn(Item) -> V,
   options: Options = Options {},
 ) -> List<Block<K, V>> fails Conflict {
+  spec given =
+    items.map(item => Row { keys: keys.map(key_of => key_of(item)), value: value_of(item) })
+
+  claim fails == not input.can_be_folded(given)
+  claim if succeeds { rules.stand_for(result, given) }
+  claim if succeeds { rules.never_overlap(result) and rules.never_repeat(result) }
+  claim if succeeds { rules.are_fully_merged(result) }
+
   rows = items.map(item => Row { keys: keys.map(key_of => key_of(item)), value: value_of(item) })
   fold_rows(rows, options) catch UnevenRow(_) { panic("every row has one key for each function") }
 }
