@@ -82,3 +82,14 @@ test "on nearly full grids, exceptions keep the rules and only ever shorten" {
   expect without.all(block => block.exceptions.is_empty())
   expect folded == without or combos.length(folded) < combos.length(without)
 }
+
+test "thousands of tuples with scattered gaps come back whole" {
+  var rng = random.new(1)
+  sizes = each([20, 20, 20].list(), [300, 12].list(), [6, 6, 6, 6, 4].list())
+  given = all_combinations(sizes.map(size => numbers(0, size))).filter(_ => rng.below(20) > 0)
+
+  folded = combos.fold(given)
+  expect combos.expand(folded).map(row => row.keys).sorted() == given
+  expect folded.all(block => block.exceptions.size <= 3)
+  expect combos.length(folded) < combos.length(combos.fold(given, Options { max_exceptions: 0 }))
+}
