@@ -58,11 +58,7 @@ internal fn combinations<K: Equal + Copy + Owned>(sets: [List<K>]) -> List<List<
   claim every tuple: List<K> { result.has(tuple) == is_combination(sets, tuple) }
 
   var tuples: List<List<K>> = [[]]
-  for key, set in sets {
-    invariant every tuple: List<K> { tuples.has(tuple) == is_combination(sets[..key], tuple) }
-
-    tuples = extended(tuples, set)
-  }
+  for set in sets { tuples = extended(tuples, set) }
 
   tuples
 }

@@ -106,7 +106,6 @@ fn add_all_new<T: Key + Copy + Owned>(edit set: Set<T>, items: [T]) -> Bool {
 
   for at, item in items {
     invariant every x: T { set.has(x) == ((old set).has(x) or items[..at].has(x)) }
-    invariant has_no_repeats(items[..at]) and every i in 0..at { not (old set).has(items[i]) }
 
     if not set.add(item) { return false }
   }
@@ -178,9 +177,6 @@ fn check_merged_along<K: Equal, V: Key + Copy + Owned>(
 
     if not block.exceptions.is_empty() or key >= block.sets.size { continue }
     others = without_label(labels[at], key)
-    prove every i in 0..at {
-      if can_merge(blocks[i], block, key) { without_label(labels[i], key) == others }
-    }
 
     if not seen.put((block.value, others)) { return false }
   }
