@@ -11,6 +11,15 @@ pub fn fold_then_expand(rows: [Row<Text, Int>]) -> List<Row<Text, Int>> fails Un
   combos.expand(combos.fold_rows(rows))
 }
 
+// The same round trip, for tuples that have no values.
+pub fn fold_tuples_then_expand(tuples: [List<Text>]) -> List<Row<Text>> fails UnevenRow {
+  claim if succeeds {
+    every keys: List<Text> { result.has(Row { keys, value: () }) == tuples.has(keys) }
+  }
+
+  combos.expand(combos.fold(tuples))
+}
+
 // A run has a member at every position between its ends, so a range adds nothing to the set.
 pub fn number_runs(set: [Int]) -> List<List<Int>> {
   claim every run in result {
