@@ -30,7 +30,9 @@ pub fn each_result(tuples: [List<Id>], max_orders: Size, visit: fn(take List<IdB
     Attempt { length: start.length(sets), layout: start, keys_left: all_keys },
   ]
   var finished = List<Attempt>()
-  while not open.is_empty() {
+
+  // Each round takes one more key, and the last finds that there are none left.
+  for _ in 0..=tuples[0].size {
     for attempt in replace(edit open, []) {
       followers = attempt.followers(edit sets)
       if followers.is_empty() { keep_shortest(edit finished, [attempt], max_orders) }
