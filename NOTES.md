@@ -12,3 +12,13 @@
 4. I never get two blocks without exceptions that have the same value and differ along just one key.
 5. Allowing exceptions never makes my result longer, and no block has more of them than I allowed.
 6. A range never takes in a value that isn't in the set.
+
+## Other rules
+- Blocks come grouped by value, with the values in the order in which they first appear. Within a set, members are in the order in which they first appear for that key. So the same rows in another order may give different blocks.
+- Each value's tuples get the key order that suits them.
+- If exceptions would only tie with the best result that has none, they aren't used.
+- An exception is never a tuple that has the block's own value. It's either absent, or has another value and is in another block.
+- Ranges don't count toward a result's length, since they're only a way to show it.
+- Members are consecutive by their key's scale, and not by being neighbors in the data. A member that isn't on the scale is written out after the rest. `whole_number` gives no position to "007" or "+7".
+- `describe` puts a member in JSON's quotes if it's empty, begins or ends with a space or a dot, or has `..`, a comma, a semicolon, a parenthesis, a double quote or a control character.
+- No rows give no blocks, and rows with no keys give one block with no sets.

@@ -1,2 +1,65 @@
 # combos
-Rewrites a list of tuples as a short list of blocks, each of which means every combination of some sets of values.
+Rewrites a list of tuples as a short list of blocks, without adding or losing a tuple. A block has a set of members for each key, and means every combination of them, apart from a few listed exceptions. demo/main.stet turns 200 prices into these lines:
+
+    $20: size XS..L; color red, green, blue, black; warehouse 1..10; except (M, green, 7)
+    $9: size M; color green; warehouse 7
+    $24: size XL; color red, green, blue, black; warehouse 1..8
+    $27: size XL; color red, green, blue, black; warehouse 9, 10
+
+## Using it
+Add this folder to your project with `stet add DIR local/combos`.
+
+```stet
+import local/combos { Column }
+
+fn main() {
+  blocks = combos.fold<Text>([
+    ["S", "red"], ["M", "red"], ["L", "red"],
+    ["S", "blue"], ["M", "blue"], ["L", "blue"],
+    ["XL", "black"],
+  ])
+
+  columns: List<Column<Text>> = [Column.listed("size", ["S", "M", "L", "XL"]), Column.plain("color")]
+  for block in blocks { Console.print(block.describe(columns)) }
+}
+```
+
+    size S..L; color red, blue
+    size XL; color black
+
+| Call | What it does |
+|-|-|
+| `fold(tuples)` | Folds tuples, each of which is a list of keys. |
+| `fold_rows(rows)` | Folds `Row { keys, value }`s. Only those with the same value share a block. |
+| `fold_items(items, [size_of, color_of], item => item.price)` | Folds your own items, by named key functions and a value. |
+| `expand(blocks)` | Returns the rows that the blocks stand for. |
+| `length(blocks)` | Counts one for each block, each member of a set and each key of an exception. Folding makes this small. |
+| `block.sets`, `.exceptions`, `.value` | A block's parts. |
+| `block.has(tuple)`, `block.tuples()` | Tests for one of a block's tuples, or lists them all. |
+| `block.describe(columns)` | Writes a block's keys as a line. It needs one column for each key. |
+| `runs(set, position_of)` | Splits a set into runs of consecutive members, to show ranges your own way. |
+
+Keys and values can be of any type that can be a Map's key. All of a call's keys have one type, so to mix types, use Text or a variant such as `color(Text) | warehouse(Int)`.
+
+A repeated row counts once. Folding fails with `UnevenRow` if the rows don't all have the same number of keys, and with `Conflict` if two have the same keys and different values.
+
+**Options.** Each fold takes an `Options` as its last argument. `max_exceptions` is the most that one block may have, and is 3 unless you set it. With 0 there are none. `max_orders` is how many key orders are followed at once. The default, 24, covers every order of four keys, and with more keys the most promising ones are followed. The result is the shortest that was found, and a shorter one may exist.
+
+**Ranges.** `Column.plain(name)` writes every member out. `Column.listed(name, scale)` takes all of a key's members in order, and `Column.numbered(name, position_of)` takes a function that gives a member's position, such as `combos.whole_number` for digits in a Text. Both show three or more consecutive members as `first..last`, which includes both ends.
+
+**Speed.** A few hundred rows take about a millisecond, and a million rows of three keys take 1 to 8 seconds. Many keys cost more: 2,000 tangled rows of thirty keys take about 7 seconds, and a lower `max_orders` cuts that. bench/main.stet has these cases.
+
+## What's proved
+These rules are checked on every fold. The check is proved to let no result through that breaks one, and the fold panics if it finds one. That the search always passes the check is only tested.
+- The blocks stand for exactly the distinct rows that you gave, each with its own value.
+- No tuple is in two blocks, or twice in one.
+- No two blocks without exceptions share a value and differ along just one key.
+
+These are proved outright, for calls that return:
+- A fold fails only for uneven or conflicting rows, and always does for those.
+- `expand` and `tuples` list just the tuples that `has` accepts, so expanding a fold's result gives back its rows.
+- `runs` loses and adds no member, and no run skips a position.
+
+The proofs are checked for keys of Text and Int, and for the key and position functions that this project passes.
+
+These are only tested: that the result is as short as the best order's for up to four keys, that exceptions stay within their limit and only ever shorten it, which rows a failure names, and the text that `describe` writes, including its ranges.
