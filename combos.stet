@@ -38,16 +38,15 @@ pub fn fold<K: Key + Copy + Owned>(
   claim if succeeds { rules.never_overlap(result) and rules.never_repeat(result) }
   claim if succeeds { rules.are_fully_merged(result) }
 
-  rows = tuples.map(keys => Row { keys, value: () })
-  blocks = fold_rows(rows, options) catch Conflict(_) {
+  fold_rows(as_rows(tuples), options) catch Conflict(_) {
     panic("rows with no values can't conflict")
   }
+}
 
-  prove every tuple: List<K> {
-    tuples.has(tuple) == rows.has(Row { keys: tuple, value: () })
-  }
+fn as_rows<K: Equal + Copy + Owned>(tuples: [List<K>]) -> List<Row<K>> {
+  claim every keys: List<K> { result.has(Row { keys, value: () }) == tuples.has(keys) }
 
-  blocks
+  tuples.map(keys => Row { keys, value: () })
 }
 
 // Folds tuples that each have a value. Only those with the same value can share a block.
