@@ -37,6 +37,8 @@ pub fn fold<K: Key + Copy + Owned>(
 
   claim if succeeds { rules.never_overlap(result) and rules.never_repeat(result) }
   claim if succeeds { rules.are_fully_merged(result) }
+  claim if succeeds { rules.keep_limit(result, options.max_exceptions) }
+  claim if succeeds { rules.need_every_exception(result, as_rows(tuples)) }
 
   fold_rows(as_rows(tuples), options) catch Conflict(_) {
     panic("rows with no values can't conflict")
@@ -58,11 +60,17 @@ pub fn fold_rows<K: Key + Copy + Owned, V: Key + Copy + Owned>(
   claim if succeeds { rules.stand_for(result, rows) }
   claim if succeeds { rules.never_overlap(result) and rules.never_repeat(result) }
   claim if succeeds { rules.are_fully_merged(result) }
+  claim if succeeds { rules.keep_limit(result, options.max_exceptions) }
+  claim if succeeds { rules.need_every_exception(result, rows) }
 
   values = input.values_by_tuple(rows)
   blocks = search.find_blocks(values, options)
   if not rules.check_tuples(blocks, values) { panic("the blocks don't match the rows") }
   if not rules.check_merged(blocks) { panic("two blocks should have been merged") }
+  if not rules.check_exceptions(blocks, values, options.max_exceptions) {
+    panic("a block has an exception that it shouldn't")
+  }
+
   blocks
 }
 
@@ -81,6 +89,8 @@ pub fn fold_items<Item, K: Key + Copy + Owned, V: Key + Copy + Owned>(
   claim if succeeds { rules.stand_for(result, given) }
   claim if succeeds { rules.never_overlap(result) and rules.never_repeat(result) }
   claim if succeeds { rules.are_fully_merged(result) }
+  claim if succeeds { rules.keep_limit(result, options.max_exceptions) }
+  claim if succeeds { rules.need_every_exception(result, given) }
 
   rows = items.map(item => Row { keys: keys.map(key_of => key_of(item)), value: value_of(item) })
   fold_rows(rows, options) catch UnevenRow(_) { panic("every row has one key for each function") }

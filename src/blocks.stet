@@ -49,7 +49,7 @@ pub fn expand<K: Key + Copy + Owned, V: Equal + Copy + Owned>(
   rows
 }
 
-fn is_combination<K: Equal>(sets: [List<K>], tuple: [K]) -> Bool {
+internal fn is_combination<K: Equal>(sets: [List<K>], tuple: [K]) -> Bool {
   tuple.size == sets.size and every key in 0..sets.size { sets[key].has(tuple[key]) }
 }
 

@@ -53,6 +53,57 @@ spec fn same_members<K: Equal>(a: [K], b: [K]) -> Bool {
   (every member in a { b.has(member) }) and every member in b { a.has(member) }
 }
 
+// No block has more exceptions than this.
+pub spec fn keep_limit<K, V>(blocks: [Block<K, V>], max_exceptions: Int) -> Bool {
+  every block in blocks { block.exceptions.size <= max_exceptions }
+}
+
+// Each exception takes away a combination that its block would otherwise have, and that isn't a row
+// with the block's value. One that didn't would still excuse the block from being merged.
+pub spec fn need_every_exception<K: Equal, V: Equal>(
+  blocks: [Block<K, V>],
+  rows: [Row<K, V>],
+) -> Bool {
+  every block in blocks {
+    has_distinct_holes(block) and every row in rows {
+      not (row.value == block.value and block.exceptions.has(row.keys))
+    }
+  }
+}
+
+spec fn has_distinct_holes<K: Equal, V>(block: Block<K, V>) -> Bool {
+  has_no_repeats(block.exceptions) and every tuple in block.exceptions {
+    tuple.size == block.sets.size and every key in 0..tuple.size { block.sets[key].has(tuple[key]) }
+  }
+}
+
+// Checks that each block's exceptions are within the limit, and are all needed.
+pub fn check_exceptions<K: Key + Copy + Owned, V: Equal>(
+  blocks: [Block<K, V>],
+  values: Map<List<K>, V>,
+  max_exceptions: Size,
+) -> Bool {
+  claim result
+    == (keep_limit(blocks, max_exceptions) and every block in blocks {
+      has_distinct_holes(block)
+        and every tuple in block.exceptions { values.get(tuple) != block.value }
+    })
+
+  blocks.all(
+    block => block.exceptions.size <= max_exceptions
+      and check_holes(block)
+      and block.exceptions.all(tuple => values.get(tuple) != block.value)
+  )
+}
+
+fn check_holes<K: Key + Copy + Owned, V>(block: Block<K, V>) -> Bool {
+  claim result == has_distinct_holes(block)
+
+  var seen = Set<List<K>>()
+  block.exceptions.all(tuple => combos.is_combination(block.sets, tuple))
+    and add_all_new(edit seen, block.exceptions)
+}
+
 // Checks that the blocks list each of these tuples once, with its value, and list no other.
 pub fn check_tuples<K: Key + Copy + Owned, V: Equal>(
   blocks: [Block<K, V>],
@@ -96,9 +147,7 @@ pub fn check_tuples<K: Key + Copy + Owned, V: Equal>(
 
 // Adds items to a set, and stops with false at one that's there already.
 fn add_all_new<T: Key + Copy + Owned>(edit set: Set<T>, items: [T]) -> Bool {
-  claim if result {
-    every item in items { not (old set).has(item) }
-  }
+  claim result == (has_no_repeats(items) and every item in items { not (old set).has(item) })
 
   claim if result {
     every item: T { set.has(item) == ((old set).has(item) or items.has(item)) }

@@ -29,3 +29,26 @@ test "another value, a second difference or an exception keeps two blocks apart"
   expect check_merged([row, block([[2], [1, 3]])])
   expect check_merged([row, Block { ..block([[2], [1, 2]]), exceptions: [[2, 2]] }])
 }
+
+fn square(take exceptions: List<List<Int>>) -> Block<Int, Int> {
+  Block { sets: [[1, 2], [1, 2]], exceptions, value: 0 }
+}
+
+test "exceptions may reach the limit, but not pass it" {
+  expect check_exceptions([square([[2, 2]])], three_tuples(), 1)
+  expect not check_exceptions([square([[2, 2]])], three_tuples(), 0)
+}
+
+test "an exception that's repeated, or isn't one of the block's combinations, is caught" {
+  idle = each([2, 2].list(), [2, 3].list(), [2].list(), [2, 2, 2].list())
+  expect not check_exceptions([square([[2, 2], idle])], three_tuples(), 3)
+}
+
+test "an exception may have another value, but not the block's own" {
+  blocks: List<Block<Int, Int>> = [square([[2, 2]])]
+  var values = three_tuples()
+  values[[2, 2]] = 9
+  expect check_exceptions(blocks, values, 3)
+  values[[2, 2]] = 0
+  expect not check_exceptions(blocks, values, 3)
+}
