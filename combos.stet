@@ -39,6 +39,7 @@ pub fn fold<K: Key + Copy + Owned>(
   claim if succeeds { rules.are_fully_merged(result) }
   claim if succeeds { rules.keep_limit(result, options.max_exceptions) }
   claim if succeeds { rules.need_every_exception(result, as_rows(tuples)) }
+  claim if succeeds { rules.need_every_member(result) }
 
   fold_rows(as_rows(tuples), options) catch Conflict(_) {
     panic("rows with no values can't conflict")
@@ -62,6 +63,7 @@ pub fn fold_rows<K: Key + Copy + Owned, V: Key + Copy + Owned>(
   claim if succeeds { rules.are_fully_merged(result) }
   claim if succeeds { rules.keep_limit(result, options.max_exceptions) }
   claim if succeeds { rules.need_every_exception(result, rows) }
+  claim if succeeds { rules.need_every_member(result) }
 
   values = input.values_by_tuple(rows)
   blocks = search.find_blocks(values, options)
@@ -70,6 +72,8 @@ pub fn fold_rows<K: Key + Copy + Owned, V: Key + Copy + Owned>(
   if not rules.check_exceptions(blocks, values, options.max_exceptions) {
     panic("a block has an exception that it shouldn't")
   }
+
+  if not blocks.all(block => rules.check_members(block)) { panic("a block has an unused member") }
 
   blocks
 }
@@ -91,6 +95,7 @@ pub fn fold_items<Item, K: Key + Copy + Owned, V: Key + Copy + Owned>(
   claim if succeeds { rules.are_fully_merged(result) }
   claim if succeeds { rules.keep_limit(result, options.max_exceptions) }
   claim if succeeds { rules.need_every_exception(result, given) }
+  claim if succeeds { rules.need_every_member(result) }
 
   rows = items.map(item => Row { keys: keys.map(key_of => key_of(item)), value: value_of(item) })
   fold_rows(rows, options) catch UnevenRow(_) { panic("every row has one key for each function") }

@@ -77,6 +77,62 @@ spec fn has_distinct_holes<K: Equal, V>(block: Block<K, V>) -> Bool {
   }
 }
 
+// Each block stands for some tuple, and each member of its sets is in one. So no block is excused
+// from being merged by a member that's added, and then taken back by exceptions.
+pub spec fn need_every_member<K: Equal, V>(blocks: [Block<K, V>]) -> Bool {
+  every block in blocks { uses_its_members(block) }
+}
+
+spec fn uses_its_members<K: Equal, V>(block: Block<K, V>) -> Bool {
+  (any tuple: List<K> { block.has(tuple) }) and every key in 0..block.sets.size {
+    every member in block.sets[key] { uses(block, key, member) }
+  }
+}
+
+spec fn uses<K: Equal, V>(block: Block<K, V>, key: Int, member: K) -> Bool {
+  any tuple: List<K> {
+    block.has(tuple) and 0 <= key < tuple.size and tuple[key] == member
+  }
+}
+
+// Checks that the block stands for some tuple, and that each of its members is in one.
+pub fn check_members<K: Key + Copy + Owned, V>(block: Block<K, V>) -> Bool {
+  claim result == uses_its_members(block)
+
+  if block.exceptions.is_empty() {
+    proof without_exceptions(block)
+    return block.sets.all(set => not set.is_empty())
+  }
+
+  tuples = block.tuples()
+  for key, set in block.sets {
+    invariant every done in 0..key {
+      every member in block.sets[done] { uses(block, done, member) }
+    }
+
+    used = Set.of(tuples.map(tuple => tuple[key]))
+    prove every member: K { used.has(member) == uses(block, key, member) }
+    if not set.all(member => used.has(member)) { return false }
+  }
+
+  not tuples.is_empty()
+}
+
+proof fn without_exceptions<K: Equal + Copy + Owned, V>(block: Block<K, V>) {
+  require block.exceptions.is_empty()
+  claim uses_its_members(block) == every set in block.sets { not set.is_empty() }
+
+  if every set in block.sets { not set.is_empty() } {
+    first = block.sets.map(set => set[0])
+    prove block.has(first)
+    prove every key in 0..block.sets.size {
+      every member in block.sets[key] { uses(block, key, member) }
+    } by {
+      prove block.has(first.with_item_at(key, member))
+    }
+  }
+}
+
 // Checks that each block's exceptions are within the limit, and are all needed.
 pub fn check_exceptions<K: Key + Copy + Owned, V: Equal>(
   blocks: [Block<K, V>],

@@ -52,3 +52,16 @@ test "an exception may have another value, but not the block's own" {
   values[[2, 2]] = 0
   expect not check_exceptions(blocks, values, 3)
 }
+
+test "a block that stands for no tuple is caught" {
+  expect not check_members(block([[1, 2], []]))
+  expect not check_members(Block { ..block([[1], [1]]), exceptions: [[1, 1]] })
+  expect not check_members(Block { ..block([]), exceptions: [[]] })
+  expect check_members(block([]))
+}
+
+test "a member that exceptions take back is caught, along either key" {
+  expect not check_members(square([[2, 1], [2, 2]]))
+  expect not check_members(square([[1, 2], [2, 2]]))
+  expect check_members(square([[1, 2], [2, 1]]))
+}
