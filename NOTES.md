@@ -4,20 +4,22 @@
 - **May the same keys come with two values?** The spec says that blocks never overlap, and that no tuple is lost, and both can't hold then. So such input is refused, and the failure names the two rows. A caller who means both can make the value one more key.
 - **What is "shorter"?** Counting only blocks would hide any two rows in one block with exceptions. So it's taken to be what has to be written: one for each block, one for each member of a set, and one for each key of an exception.
 - **How many is "a few" exceptions?** Three for each block, unless the caller says otherwise.
+- **Should a higher limit on exceptions never give a longer result?** Today it can: the pairs 00 01 02 03 04 10 11 13 14 21 24 30 31 33 34 40 41 42 43 have length 21 with a limit of 1, and 23 with a limit of 2. The spec only asks that exceptions be shorter than going without, and ruling this out would take a search for every lower limit. So rule 5 compares with a limit of 0.
 
 ## Rules that must always hold
 1. My blocks stand for every tuple that I gave, and for no other.
 2. Each tuple keeps the value that I gave it.
 3. No tuple is in two blocks, or twice in one.
 4. I never get two blocks without exceptions that have the same value and differ along just one key.
-5. Allowing exceptions never makes my result longer, and no block has more of them than I allowed.
+5. No block has more exceptions than I allowed, and my result is never longer than it would be with a limit of 0 and the same `max_orders`.
 6. A range never takes in a value that isn't in the set.
+7. Each exception is one of its block's combinations, and is listed once. It's never a tuple that has the block's own value: it's either absent, or has another value and is in another block.
+8. Each block stands for at least one tuple, and each member of its sets is in one of them.
 
 ## Other rules
 - Blocks come grouped by value, with the values in the order in which they first appear. Within a set, members are in the order in which they first appear for that key. So the same rows in another order may give different blocks.
 - Each value's tuples get the key order that suits them.
 - If exceptions would only tie with the best result that has none, they aren't used.
-- An exception is never a tuple that has the block's own value. It's either absent, or has another value and is in another block.
 - Ranges don't count toward a result's length, since they're only a way to show it.
 - Members are consecutive by their key's scale, and not by being neighbors in the data. A member that isn't on the scale is written out after the rest. `whole_number` gives no position to "007" or "+7".
 - `describe` puts a member in JSON's quotes if it's empty, begins or ends with a space or a dot, or has `..`, a comma, a semicolon, a parenthesis, a double quote or a control character.

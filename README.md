@@ -43,7 +43,7 @@ Keys and values can be of any type that can be a Map's key. All of a call's keys
 
 A repeated row counts once. Folding fails with `UnevenRow` if the rows don't all have the same number of keys, and with `Conflict` if two have the same keys and different values.
 
-**Options.** Each fold takes an `Options` as its last argument. `max_exceptions` is the most that one block may have, and is 3 unless you set it. With 0 there are none. `max_orders` is how many key orders are followed at once. The default, 24, covers every order of four keys, and with more keys the most promising ones are followed. The result is the shortest that was found, and a shorter one may exist.
+**Options.** Each fold takes an `Options` as its last argument. `max_exceptions` is the most that one block may have, and is 3 unless you set it. With 0 there are none. No limit gives a longer result than 0 does, but a higher limit can give a longer one than a lower limit. `max_orders` is how many key orders are followed at once. The default, 24, covers every order of four keys, and with more keys the most promising ones are followed. The result is the shortest that was found, and a shorter one may exist.
 
 **Ranges.** `Column.plain(name)` writes every member out. `Column.listed(name, scale)` takes all of a key's members in order, and `Column.numbered(name, position_of)` takes a function that gives a member's position, such as `combos.whole_number` for digits in a Text. Both show three or more consecutive members as `first..last`, which includes both ends.
 
@@ -54,12 +54,15 @@ These rules are checked on every fold. The check is proved to let no result thro
 - The blocks stand for exactly the distinct rows that you gave, each with its own value.
 - No tuple is in two blocks, or twice in one.
 - No two blocks without exceptions share a value and differ along just one key.
+- No block has more exceptions than the limit. Each is one of its block's combinations, is listed once, and isn't a row with the block's own value.
+- Each block stands for some tuple, and each member of its sets is in one.
 
 These are proved outright, for calls that return:
 - A fold fails only for uneven or conflicting rows, and always does for those.
+- `fold_rows` never gives a longer result than it would with `max_exceptions: 0` and the same `max_orders`.
 - `expand` and `tuples` list just the tuples that `has` accepts, so expanding a fold's result gives back its rows.
 - `runs` loses and adds no member, and no run skips a position.
 
 The proofs are checked for keys of Text and Int, and for the key and position functions that this project passes.
 
-These are only tested: that the result is as short as the best order's for up to four keys, that exceptions stay within their limit and only ever shorten it, which rows a failure names, and the text that `describe` writes, including its ranges.
+These are only tested: that the result is as short as the best order's for up to four keys, that exceptions aren't used when they'd only tie, which rows a failure names, and the text that `describe` writes, including its ranges.

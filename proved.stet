@@ -1,6 +1,6 @@
 // Laws about more than one call. Users can't import this file.
 
-import ./combos { Conflict, Row, UnevenRow }
+import ./combos { Conflict, Options, Row, UnevenRow }
 
 // Expanding the blocks gives back the rows that were folded, and no others.
 pub fn fold_then_expand(rows: [Row<Text, Int>]) -> List<Row<Text, Int>> fails UnevenRow | Conflict {
@@ -27,4 +27,13 @@ pub fn number_runs(set: [Int]) -> List<List<Int>> {
   }
 
   combos.runs(set, number => number)
+}
+
+// Allowing exceptions never gives a longer result than allowing none, if as many orders are tried.
+pub fn lengths_with_and_without(rows: [Row<Text, Int>], options: Options) -> (Int, Int)
+    fails UnevenRow | Conflict {
+  claim if succeeds { result.0 <= result.1 }
+
+  without = Options { ..options, max_exceptions: 0 }
+  (combos.length(combos.fold_rows(rows, options)), combos.length(combos.fold_rows(rows, without)))
 }

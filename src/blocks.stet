@@ -27,11 +27,17 @@ pub fn Block.tuples<K: Key + Copy + Owned, V>(self) -> List<List<K>> {
 // Counts one for the block itself, one for each member of a set, and one for each key of an
 // exception.
 pub fn Block.length(self) -> Int {
+  claim result == rules.written_size(self)
+
   1 + @sets.sum(set => set.size) + @exceptions.sum(exception => exception.size)
 }
 
 // Measures how much there is to write. This is what folding tries to make small.
-pub fn length<K, V>(blocks: [Block<K, V>]) -> Int { blocks.sum(block => block.length()) }
+pub fn length<K, V>(blocks: [Block<K, V>]) -> Int {
+  claim result == rules.total_size(blocks)
+
+  blocks.sum(block => block.length())
+}
 
 // Returns all the rows that the blocks stand for, a block at a time.
 pub fn expand<K: Key + Copy + Owned, V: Equal + Copy + Owned>(

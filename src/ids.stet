@@ -2,6 +2,7 @@
 // own values.
 
 import ../combos { Block }
+import ./rules
 
 // Stands for one member of one key. Members are numbered in the order in which they first appear.
 pub type Id = u32
@@ -26,6 +27,8 @@ pub fn Numbering.decode<K: Key + Copy + Owned, V: Owned>(
   block: IdBlock,
   take value: V,
 ) -> Block<K, V> {
+  claim rules.written_size(result) == rules.written_size(block)
+
   sets = List.filled_by(block.sets.size, key => block.sets[key].map(id => @member(key, id)))
   exceptions = block.exceptions.map(ids => List.filled_by(ids.size, key => @member(key, ids[key])))
   Block { sets, exceptions, value }

@@ -24,7 +24,7 @@ pub fn Joiner.new(tuples: [List<Id>], max_exceptions: Size) -> Joiner {
 
 // Joins pairs of blocks until it finds no more. The blocks have to stand for the joiner's tuples.
 pub fn Joiner.join(self, take blocks: List<IdBlock>) -> List<IdBlock> {
-  if blocks.size < 2 or @max_exceptions == 0 { return blocks }
+  if blocks.size < 2 { return blocks }
 
   key_count = blocks[0].sets.size
   var pieces = blocks.map(block => Piece.new(block))

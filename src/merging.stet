@@ -19,10 +19,17 @@ type Layout { key_count: Size, cells: List<SetId> }
 // One order of the keys, as far as it has been followed.
 type Attempt { layout: Layout, length: Int, keys_left: List<Size> }
 
+// Where each order that was followed to its end got to, shortest first. There's at least one.
+pub type Results { sets: SetTable, finished: List<Attempt> }
+
+pub fn Results.count(self) -> Size { @finished.size }
+
+pub fn Results.blocks(self, at: Size) -> List<IdBlock> { @finished[at].layout.blocks(@sets) }
+
 // Follows up to `max_orders` orders of the keys side by side, dropping those that have saved the
-// least whenever there are more. Then passes the blocks of each to `visit`, shortest first. The
-// tuples have to be distinct and of one size, and there have to be at least two.
-pub fn each_result(tuples: [List<Id>], max_orders: Size, visit: fn(take List<IdBlock>)) {
+// least whenever there are more. The tuples have to be distinct and of one size, and there have to
+// be at least two.
+pub fn follow_orders(tuples: [List<Id>], max_orders: Size) -> Results {
   var sets = SetTable()
   start = Layout.of_tuples(tuples, edit sets)
   all_keys = List.filled_by(start.key_count, key => Size(key))
@@ -40,7 +47,7 @@ pub fn each_result(tuples: [List<Id>], max_orders: Size, visit: fn(take List<IdB
     }
   }
 
-  for attempt in finished { visit(attempt.layout.blocks(sets)) }
+  Results { sets, finished }
 }
 
 // Tries each key that's left as the next one. A key that merges nothing now never will, for the

@@ -53,6 +53,15 @@ spec fn same_members<K: Equal>(a: [K], b: [K]) -> Bool {
   (every member in a { b.has(member) }) and every member in b { a.has(member) }
 }
 
+// What "shorter" measures, in exact arithmetic.
+pub spec fn total_size<K, V>(blocks: [Block<K, V>]) -> Int {
+  blocks.sum(block => written_size(block))
+}
+
+pub spec fn written_size<K, V>(block: Block<K, V>) -> Int {
+  1 + block.sets.sum(set => set.size) + block.exceptions.sum(tuple => tuple.size)
+}
+
 // No block has more exceptions than this.
 pub spec fn keep_limit<K, V>(blocks: [Block<K, V>], max_exceptions: Int) -> Bool {
   every block in blocks { block.exceptions.size <= max_exceptions }

@@ -4,44 +4,90 @@ import ../combos { Block, Options }
 import ./ids { Id, IdBlock, Numbering }
 import ./joining { Joiner }
 import ./merging
+import ./rules { total_size }
+
+// The tuples of each value. They're folded apart from the rest, so no block can mix two values.
+type Groups<K: Key, V> { numbering: Numbering<K>, by_value: List<(V, List<List<Id>>)> }
 
 // The tuples have to be of one size.
 pub fn find_blocks<K: Key + Copy + Owned, V: Key + Copy + Owned>(
   values: Map<List<K>, V>,
   options: Options,
 ) -> List<Block<K, V>> {
-  // Each value's tuples are folded apart from the rest, so no block can mix two values.
-  var numbering = Numbering<K>.new(), groups = Map<V, List<List<Id>>>()
-  for tuple, value in values {
-    groups.get_or_insert(value, []).push(numbering.encode(tuple))
+  claim total_size(result) <= plain_size(values, options.max_orders)
+  claim if options.max_exceptions == 0 {
+    total_size(result) == plain_size(values, options.max_orders)
   }
 
+  groups = Groups.of(values)
   var found = List<Block<K, V>>()
-  for value, tuples in groups {
-    for block in fold_group(tuples, options) { found.push(numbering.decode(block, value)) }
+  for at, group in groups.by_value {
+    spec plain = groups.by_value[..at].sum(done => plain_group_size(done.1, options.max_orders))
+
+    invariant total_size(found) <= plain
+    invariant if options.max_exceptions == 0 { total_size(found) == plain }
+
+    (value, tuples) = group
+    found.append(fold_group(tuples, options).map(block => groups.numbering.decode(block, value)))
   }
 
   found
 }
 
+fn Groups.of<K: Key + Copy + Owned, V: Key + Copy + Owned>(
+  values: Map<List<K>, V>,
+) -> Groups<K, V> {
+  var numbering = Numbering<K>.new(), by_value = Map<V, List<List<Id>>>()
+  for tuple, value in values {
+    by_value.get_or_insert(value, []).push(numbering.encode(tuple))
+  }
+
+  Groups { numbering, by_value: by_value.into_list() }
+}
+
 // Folds tuples that share a value.
 fn fold_group(tuples: [List<Id>], options: Options) -> List<IdBlock> {
+  claim total_size(result) <= plain_group_size(tuples, options.max_orders)
+  claim if options.max_exceptions == 0 {
+    total_size(result) == plain_group_size(tuples, options.max_orders)
+  }
+
   if tuples is [only] { return [Block { sets: only.map(id => [id]), value: () }] }
 
-  // The first to be offered wins a tie, so exceptions are only used if they beat every order.
-  joiner = Joiner.new(tuples, options.max_exceptions)
-  var shortest = List<IdBlock>()
-  merging.each_result(
-    tuples,
-    options.max_orders,
-    merged => offer(edit shortest, joiner.join(merged)),
-  )
-  if joiner.join_all(shortest) is some(block) { offer(edit shortest, [block]) }
+  // The best result without exceptions comes first and wins a tie, so they're only used to beat it.
+  results = merging.follow_orders(tuples, options.max_orders)
+  var shortest = results.blocks(0)
+  if options.max_exceptions > 0 {
+    joiner = Joiner.new(tuples, options.max_exceptions)
+    for at in 0..results.count() { offer(edit shortest, joiner.join(results.blocks(at))) }
+    if joiner.join_all(shortest) is some(block) { offer(edit shortest, [block]) }
+  }
 
   shortest.sort_by(block => block.sets[..])
   shortest
 }
 
 fn offer(edit shortest: List<IdBlock>, take blocks: List<IdBlock>) {
-  if shortest.is_empty() or combos.length(blocks) < combos.length(shortest) { shortest = blocks }
+  claim total_size(shortest) <= total_size(old shortest)
+
+  if combos.length(blocks) < combos.length(shortest) { shortest = blocks }
+}
+
+// The length of the result with a limit of 0, which is what rule 5 compares every other with.
+spec fn plain_size<K: Key + Copy + Owned, V: Key + Copy + Owned>(
+  values: Map<List<K>, V>,
+  max_orders: Size,
+) -> Int {
+  Groups.of(values).by_value.sum(group => plain_group_size(group.1, max_orders))
+}
+
+spec fn plain_group_size(tuples: [List<Id>], max_orders: Size) -> Int {
+  if tuples is [only] { return 1 + only.size }
+  total_size(plain_blocks(tuples, max_orders) else [])
+}
+
+// Only claims call this. Its result is optional so that a proof can add up its calls, without
+// having to show that each returns.
+fn plain_blocks(tuples: [List<Id>], max_orders: Size) -> List<IdBlock>? {
+  merging.follow_orders(tuples, max_orders).blocks(0)
 }

@@ -83,6 +83,15 @@ test "on nearly full grids, exceptions keep the rules and only ever shorten" {
   expect folded == without or combos.length(folded) < combos.length(without)
 }
 
+// Joining is greedy, so a join that a higher limit allows can get in the way of better ones.
+test "a higher limit may lose to a lower one, but not to a limit of 0" {
+  given = tuples("00 01 02 03 04 10 11 13 14 21 24 30 31 33 34 40 41 42 43")
+  lengths =
+    [0, 1, 2, 3].map(limit => combos.length(combos.fold(given, Options { max_exceptions: limit })))
+  expect lengths[1..3] == [21, 23]
+  expect lengths.all(length => length <= lengths[0])
+}
+
 test "thousands of tuples with scattered gaps come back whole" {
   var rng = random.new(1)
   sizes = each([20, 20, 20].list(), [300, 12].list(), [6, 6, 6, 6, 4].list())
