@@ -125,7 +125,11 @@ fn Joiner.saving(self, a: Piece, b: Piece) -> Int? {
 
   exception_count = product - tuple_count
   if exception_count > @max_exceptions { return none }
-  a.block.length() + b.block.length() - (1 + member_count + exception_count * a.block.sets.size)
+
+  // So many exceptions couldn't be shorter, and their length might overflow.
+  length_apart = a.block.length() + b.block.length()
+  if exception_count > length_apart { return none }
+  length_apart - (1 + member_count + exception_count * a.block.sets.size)
 }
 
 // Returns one block for the tuples of both pieces, or none if it would cut into a third piece.
