@@ -72,11 +72,7 @@ test "on nearly full grids, exceptions keep the rules and only ever shorten" {
   max_exceptions = each(1, 3, 1000)
 
   folded = combos.fold_rows(rows, Options { max_exceptions })
-  expect_rules(rows, folded)
-  for block in folded {
-    expect block.exceptions.size <= max_exceptions
-    expect block.exceptions.all(keys => not rows.has(Row { keys, value: block.value }))
-  }
+  expect_rules(rows, folded, Options { max_exceptions })
 
   without = combos.fold_rows(rows, Options { max_exceptions: 0 })
   expect without.all(block => block.exceptions.is_empty())

@@ -1,6 +1,6 @@
 // The rules, written plainly from the spec. They call nothing of the package's.
 
-import combos { Block, Row }
+import combos { Block, Options, Row }
 
 // Reads tuples such as "ax ay", where each character is a key.
 pub fn tuples(words: Str) -> List<List<Char>> { words.words().map(word => word.char_list()) }
@@ -20,21 +20,46 @@ pub fn all_combinations(sets: [List<Int>]) -> List<List<Int>> {
   first.flat_map(member => rests.map(rest => [member] + rest))
 }
 
-pub fn expect_rules(rows: [Row<Int, Int>], folded: [Block<Int, Int>]) {
+pub fn expect_rules(
+  rows: [Row<Int, Int>],
+  folded: [Block<Int, Int>],
+  options: Options = Options {},
+) {
+  given = Set.of(rows)
   var expanded = List<Row<Int, Int>>()
   for block in folded {
     all = all_combinations(block.sets)
     kept = all.filter(keys => not block.exceptions.has(keys))
     expect kept.size > 0 and kept.size + block.exceptions.size == all.size
+    expect block.exceptions.size <= options.max_exceptions
+    expect block.exceptions.all(keys => not given.has(Row { keys, value: block.value }))
+    for key, set in block.sets { expect Set.of(set) == Set.of(kept.map(keys => keys[key])) }
     expanded.append(kept.map(keys => Row { keys, value: block.value }))
   }
 
-  expect Set.of(expanded) == Set.of(rows)
+  expect Set.of(expanded) == given
   expect Set.of(expanded.map(row => row.keys)).size == expanded.size
 
   plain = folded.filter(block => block.exceptions.is_empty())
   for at, a in plain {
     for b in plain[..at] { expect a.value != b.value or differing_keys(a, b) > 1 }
+  }
+
+  expect_order(rows, folded)
+}
+
+// Values, and each key's members, come in the order in which they first appear.
+fn expect_order(rows: [Row<Int, Int>], folded: [Block<Int, Int>]) {
+  var values = folded.map(block => block.value)
+  values.dedup()
+  expect values == Set.of(rows.map(row => row.value)).keys()
+
+  first = rows.first() else return
+  for key in 0..first.keys.size {
+    members = Set.of(rows.map(row => row.keys[key])).keys()
+    for block in folded {
+      expect block.sets[key] == members.filter(member => block.sets[key].has(member))
+    }
   }
 }
 

@@ -1,8 +1,106 @@
 // The claims say nothing about a fold that panics. These show that valid rows get an answer, in
 // shapes that the other tests don't reach.
 
-import combos { Options }
-import ./helpers { tuples }
+import combos { Options, Row }
+import random { Rng }
+import ./helpers { all_combinations, expect_rules, tuples }
+
+// Folds with several options, and compares each result with the one that has no exceptions.
+fn expect_answers(edit rng: Rng, values: Map<List<Int>, Int>) {
+  var rows = values.map((keys, value) => Row { keys, value })
+  rows.append(rows.filter(_ => rng.below(10) == 0))
+  rng.shuffle(edit rows)
+
+  plain = Options { max_exceptions: 0, max_orders: [1, 2, 24][rng.below(3)] }
+  without = combos.fold_rows(rows, plain)
+  expect_rules(rows, without, plain)
+  for max_exceptions in [1 + rng.below(4), 1 << 56] {
+    options = Options { ..plain, max_exceptions }
+    folded = combos.fold_rows(rows, options)
+    expect_rules(rows, folded, options)
+    expect folded == without or combos.length(folded) < combos.length(without)
+  }
+}
+
+// Grids that overlap, each with one of five values and a few holes or odd values.
+fn patches(edit rng: Rng, key_count: Size) -> Map<List<Int>, Int> {
+  var values = Map<List<Int>, Int>()
+  var sets = List.filled(key_count, [0].list())
+  for _ in 0..1 + rng.below(5) {
+    // Each grid keeps a corner of the one before, and spreads along up to three keys.
+    sets = sets.map(set => [set[rng.below(set.size)]].list())
+    for _ in 0..3 {
+      from = rng.below(3)
+      sets[rng.below(key_count)] = List.filled_by(2 + rng.below(3), n => from + n)
+    }
+
+    value = rng.below(5)
+    for keys in all_combinations(sets) {
+      match rng.below(16) {
+        0 => {}
+        1 => values[keys] = rng.below(5)
+        else => values[keys] = value
+      }
+    }
+  }
+
+  values
+}
+
+// Tuples that each differ from an earlier one along one key, so that many key orders compete.
+fn tangle(edit rng: Rng, key_count: Size, value_count: Int) -> Map<List<Int>, Int> {
+  var values = Map.of_pairs([(List.filled(key_count, 0), 0)])
+  for _ in 0..rng.below(80) {
+    var keys = copy values.keys()[rng.below(values.size)]
+    keys[rng.below(key_count)] = rng.below(3)
+    values[keys] = rng.below(value_count)
+  }
+
+  values
+}
+
+test "patches of several values get an answer, with up to 12 keys" (seed: u64) {
+  var rng = random.new(seed)
+  key_count = 1 + rng.below(12)
+  expect_answers(edit rng, patches(edit rng, key_count))
+}
+
+test "tangles of several values get an answer, with up to 12 keys" (seed: u64) {
+  var rng = random.new(seed)
+  (key_count, value_count) = (1 + rng.below(12), 1 + rng.below(4))
+  expect_answers(edit rng, tangle(edit rng, key_count, value_count))
+}
+
+// Past 63 keys, the combinations of two members each are too many for an Int to count.
+test "rows with dozens of keys get an answer" {
+  var rng = random.new(each(0..4))
+  key_count = each(20, 63, 64, 130)
+  expect_answers(edit rng, patches(edit rng, key_count))
+  expect_answers(edit rng, tangle(edit rng, key_count, 3))
+}
+
+// Each line has gaps of its own, so there are more blocks of a value than are compared at once.
+test "many lines that are nearly alike get an answer, with several values" {
+  var rng = random.new(each(0..10))
+  var values = Map<List<Int>, Int>()
+  for keys in all_combinations([60, 2, 12].map(size => List.filled_by(size, n => Int(n)))) {
+    if rng.below(8) > 0 {
+      values[keys] = if rng.below(12) == 0 { 3 } else { keys[0] % 2 }
+    }
+  }
+
+  expect_answers(edit rng, values)
+}
+
+test "every way to give a 3 by 3 grid two values and gaps gets an answer" {
+  grid = all_combinations([[0, 1, 2], [0, 1, 2]])
+  for choices in all_combinations(List.filled(grid.size, [0, 1, 2].list())) {
+    rows = List
+      .filled_by(grid.size, at => Row { keys: grid[at], value: choices[at] })
+      .filter(row => row.value > 0)
+    expect_rules(rows, combos.fold_rows(rows))
+  }
+}
 
 // The second half differs from the first along 54 keys, which were chosen so that the joiner's
 // hashes collide. It then weighs a block with almost 2^56 exceptions, of 140 keys each.
