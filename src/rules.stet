@@ -1,5 +1,6 @@
-// The rules that every result keeps, and a check for each. Nothing is proved about the search, so
-// it's free to change. Each of its results has to pass these checks, which are proved.
+// The rules that every result keeps, and a check for each. The search isn't proved to keep them, so
+// it's free to change. Each of its results has to pass these checks, which are proved to refuse
+// just the results that break a rule.
 
 import ../combos { Block, Row }
 
@@ -174,20 +175,7 @@ pub fn check_tuples<K: Key + Copy + Owned, V: Equal>(
   blocks: [Block<K, V>],
   values: Map<List<K>, V>,
 ) -> Bool {
-  claim if result { never_overlap(blocks) and never_repeat(blocks) }
-  claim if result {
-    every block in blocks {
-      every tuple: List<K> {
-        if block.has(tuple) { values.get(tuple) == block.value }
-      }
-    }
-  }
-
-  claim if result {
-    every tuple, _ in values {
-      any block in blocks { block.has(tuple) }
-    }
-  }
+  claim result == (never_overlap(blocks) and never_repeat(blocks) and match_values(blocks, values))
 
   var listed = Set<List<K>>()
   for at, block in blocks {
@@ -210,6 +198,18 @@ pub fn check_tuples<K: Key + Copy + Owned, V: Equal>(
   values.all((tuple, _) => listed.has(tuple))
 }
 
+// Each block's tuples have its value in the map, and each of the map's tuples is in a block.
+spec fn match_values<K: Key, V: Equal>(blocks: [Block<K, V>], values: Map<List<K>, V>) -> Bool {
+  (every block in blocks {
+    every tuple: List<K> {
+      if block.has(tuple) { values.get(tuple) == block.value }
+    }
+  })
+    and every tuple, _ in values {
+      any block in blocks { block.has(tuple) }
+    }
+}
+
 // Adds items to a set, and stops with false at one that's there already.
 fn add_all_new<T: Key + Copy + Owned>(edit set: Set<T>, items: [T]) -> Bool {
   claim result == (has_no_repeats(items) and every item in items { not (old set).has(item) })
@@ -230,14 +230,14 @@ fn add_all_new<T: Key + Copy + Owned>(edit set: Set<T>, items: [T]) -> Bool {
 // Checks that no two blocks could be merged. Comparing every pair would be slow, so this gives each
 // set a label, and looks for two blocks whose labels are the same when one key is left out.
 pub fn check_merged<K: Key + Copy + Owned, V: Key + Copy + Owned>(blocks: [Block<K, V>]) -> Bool {
-  claim if result { are_fully_merged(blocks) }
+  claim result == are_fully_merged(blocks)
 
   catalog = Catalog.of_blocks(blocks)
   labels = blocks.map(block => block.sets.map(set => catalog.label(set)))
   prove every j in 0..blocks.size {
     every i in 0..j {
       every k in 0..min(blocks[i].sets.size, blocks[j].sets.size) {
-        if same_members(blocks[i].sets[k], blocks[j].sets[k]) { labels[i][k] == labels[j][k] }
+        same_members(blocks[i].sets[k], blocks[j].sets[k]) == (labels[i][k] == labels[j][k])
       }
     }
   } by {
@@ -262,16 +262,14 @@ fn check_merged_along<K: Equal, V: Key + Copy + Owned>(
   proved require every j in 0..blocks.size {
     every i in 0..j {
       every k in 0..min(blocks[i].sets.size, blocks[j].sets.size) {
-        if same_members(blocks[i].sets[k], blocks[j].sets[k]) { labels[i][k] == labels[j][k] }
+        same_members(blocks[i].sets[k], blocks[j].sets[k]) == (labels[i][k] == labels[j][k])
       }
     }
   }
 
-  claim if result {
-    every j in 0..blocks.size {
-      every i in 0..j {
-        key >= blocks[j].sets.size or not can_merge(blocks[i], blocks[j], key)
-      }
+  claim result == every j in 0..blocks.size {
+    every i in 0..j {
+      key >= blocks[j].sets.size or not can_merge(blocks[i], blocks[j], key)
     }
   }
 
@@ -280,6 +278,14 @@ fn check_merged_along<K: Equal, V: Key + Copy + Owned>(
     invariant every i in 0..at {
       if blocks[i].exceptions.is_empty() and key < blocks[i].sets.size {
         seen.has((blocks[i].value, without_label(labels[i], key)))
+      }
+    }
+
+    invariant every entry in seen {
+      any i in 0..at {
+        blocks[i].exceptions.is_empty()
+          and key < blocks[i].sets.size
+          and entry == (blocks[i].value, without_label(labels[i], key))
       }
     }
 
@@ -308,15 +314,50 @@ fn without_label(labels: [Int?], key: Size) -> List<Int?> {
 type Catalog<K: Key> { members: Set<K>, spellings: Set<List<Int>> }
 
 fn Catalog.of_blocks<K: Key + Copy + Owned, V>(blocks: [Block<K, V>]) -> Catalog<K> {
-  var members = Set<K>(), spellings = Set<List<Int>>()
-  for block in blocks {
-    for set in block.sets {
+  claim every block in blocks {
+    every set in block.sets { result.knows(set) }
+  }
+
+  var members = Set<K>()
+  for at, block in blocks {
+    invariant every done in blocks[..at] { has_members(members, done.sets) }
+
+    for key, set in block.sets {
+      invariant every done in blocks[..at] { has_members(members, done.sets) }
+      invariant has_members(members, block.sets[..key])
+
       members.extend(set)
+    }
+  }
+
+  var spellings = Set<List<Int>>()
+  for at, block in blocks {
+    invariant every done in blocks[..at] {
+      every set in done.sets { spellings.has(spelling(set, members)) }
+    }
+
+    for key, set in block.sets {
+      invariant every done in blocks[..at] {
+        every other in done.sets { spellings.has(spelling(other, members)) }
+      }
+
+      invariant every other in block.sets[..key] { spellings.has(spelling(other, members)) }
+
       spellings.put(spelling(set, members))
     }
   }
 
   Catalog { members, spellings }
+}
+
+spec fn has_members<K: Key>(members: Set<K>, sets: [List<K>]) -> Bool {
+  every set in sets {
+    every member in set { members.has(member) }
+  }
+}
+
+spec fn Catalog.knows(self, set: [K]) -> Bool {
+  (every member in set { @members.has(member) }) and @spellings.has(spelling(set, @members))
 }
 
 fn Catalog.label(self, set: [K]) -> Int? { @spellings.position(spelling(set, @members)) }
@@ -341,8 +382,10 @@ fn spelling<K: Key>(set: [K], members: Set<K>) -> List<Int> {
 }
 
 proof fn same_label<K: Key + Copy>(catalog: Catalog<K>, a: [K], b: [K]) {
-  require same_members(a, b)
-  claim catalog.label(a) == catalog.label(b)
+  require catalog.knows(a), catalog.knows(b)
+  claim same_members(a, b) == (catalog.label(a) == catalog.label(b))
 
-  same_members_sorted(spelling(a, catalog.members), spelling(b, catalog.members), (x, y) => x < y)
+  if same_members(a, b) {
+    same_members_sorted(spelling(a, catalog.members), spelling(b, catalog.members), (x, y) => x < y)
+  }
 }

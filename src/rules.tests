@@ -1,4 +1,4 @@
-// The proofs say that the checks let no bad result through. These also show good ones passing.
+// The proofs say that the checks agree with the rules. These show what the rules allow and refuse.
 
 fn block(take sets: List<List<Int>>, value: Int = 0) -> Block<Int, Int> { Block { sets, value } }
 
