@@ -29,6 +29,7 @@ pub fn fold<K: Key + Copy + Owned>(
   options: Options = Options {},
 ) -> List<Block<K>> fails UnevenRow {
   claim fails == any tuple in tuples { tuple.size != tuples[0].size }
+  claim if fails UnevenRow { row } { row < tuples.size and tuples[row].size != tuples[0].size }
   claim if succeeds {
     every tuple: List<K> {
       tuples.has(tuple) == any block in result { block.has(tuple) }
@@ -58,6 +59,8 @@ pub fn fold_rows<K: Key + Copy + Owned, V: Key + Copy + Owned>(
   options: Options = Options {},
 ) -> List<Block<K, V>> fails UnevenRow | Conflict {
   claim fails == not input.can_be_folded(rows)
+  claim if fails UnevenRow { row } { input.is_uneven(rows, row) }
+  claim if fails Conflict { earlier, later } { input.are_in_conflict(rows, earlier, later) }
   claim if succeeds { rules.stand_for(result, rows) }
   claim if succeeds { rules.never_overlap(result) and rules.never_repeat(result) }
   claim if succeeds { rules.are_fully_merged(result) }
@@ -90,6 +93,7 @@ pub fn fold_items<Item, K: Key + Copy + Owned, V: Key + Copy + Owned>(
     items.map(item => Row { keys: keys.map(key_of => key_of(item)), value: value_of(item) })
 
   claim fails == not input.can_be_folded(given)
+  claim if fails Conflict { earlier, later } { input.are_in_conflict(given, earlier, later) }
   claim if succeeds { rules.stand_for(result, given) }
   claim if succeeds { rules.never_overlap(result) and rules.never_repeat(result) }
   claim if succeeds { rules.are_fully_merged(result) }

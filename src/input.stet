@@ -29,11 +29,27 @@ pub spec fn can_be_folded<K: Equal, V: Equal>(rows: [Row<K, V>]) -> Bool {
   }
 }
 
+pub spec fn is_uneven<K, V>(rows: [Row<K, V>], at: Int) -> Bool {
+  0 <= at < rows.size and rows[at].keys.size != rows[0].keys.size
+}
+
+pub spec fn are_in_conflict<K: Equal, V: Equal>(
+  rows: [Row<K, V>],
+  earlier: Int,
+  later: Int,
+) -> Bool {
+  0 <= earlier < later < rows.size
+    and rows[earlier].keys == rows[later].keys
+    and rows[earlier].value != rows[later].value
+}
+
 // Returns the value of each distinct tuple, in the order of the rows.
 pub fn values_by_tuple<K: Key + Copy + Owned, V: Equal + Copy + Owned>(
   rows: [Row<K, V>],
 ) -> Map<List<K>, V> fails UnevenRow | Conflict {
   claim fails == not can_be_folded(rows)
+  claim if fails UnevenRow { row } { is_uneven(rows, row) }
+  claim if fails Conflict { earlier, later } { are_in_conflict(rows, earlier, later) }
   claim if succeeds {
     every row: Row<K, V> { rows.has(row) == (result.get(row.keys) == row.value) }
   }
