@@ -62,3 +62,10 @@ test "reading the ranges back gives the set" (drawn: Set<u8>) {
 
   expect found == numbers.keys().sorted()
 }
+
+test "a range's ends and an exception's members are quoted too" {
+  sizes: List<Text> = ["< 1, or none", "2", "3.", "4"]
+  block = Block<Text> { sets: [sizes[..3], ["(a)", "b"]], exceptions: [["3.", "(a)"]], value: () }
+  expect block.describe([Column.listed("size", sizes), Column.plain("kind")])
+    == `size "< 1, or none".."3."; kind "(a)", b; except ("3.", "(a)")`
+}

@@ -1,0 +1,134 @@
+// Reads what `describe` writes, as a person who knows the scales would, and expects the same block.
+
+import combos { Block, Column, whole_number }
+import json
+import random { Rng }
+
+type Scale = plain | listed(List<Text>) | numbered
+data Heading { name: Text, scale: Scale }
+
+fn column(heading: Heading) -> Column<Text> {
+  match heading.scale {
+    :plain => Column.plain(heading.name)
+    :listed(members) => Column.listed(heading.name, members)
+    :numbered => Column.numbered(heading.name, whole_number)
+  }
+}
+
+// Splits at each separator that isn't between quotes.
+fn split(text: Str, separator: Str) -> List<Text> {
+  var parts: List<Text> = [""], is_quoted = false, is_escaped = false
+  for char in text.chars {
+    edit part = parts[parts.size - 1]
+    part.push_char(char)
+    if char == '"' and not is_escaped { is_quoted = not is_quoted }
+    is_escaped = is_quoted and char == '\\' and not is_escaped
+    if not is_quoted and part.ends_with(separator) {
+      part.truncate(part.size - separator.size)
+      parts.push("")
+    }
+  }
+
+  parts
+}
+
+// Spaces around a member can't be seen, so they're dropped.
+fn read_member(written: Str) -> Text {
+  text = written.trim()
+  expect not text.is_empty()
+  if text.starts_with("\"") { json.unquote(text) else panic("bad quotes in {text}") } else { text }
+}
+
+fn read_range(first: Text, last: Text, scale: Scale) -> List<Text> {
+  match scale {
+    :plain => panic("a key with no order has a range")
+    :listed(members) => {
+      [from, to] = [first, last].filter_map(end => members.find(end)) else panic("off the scale")
+      copy members[from..to + 1]
+    }
+    :numbered => {
+      [from, to] = [first, last].filter_map(end => end.to_int()) else panic("not a number")
+      List.filled_by(to - from + 1, n => "{from + n}")
+    }
+  }
+}
+
+fn read_set(text: Str, heading: Heading) -> List<Text> {
+  var members = List<Text>()
+  for entry in split(text.strip_prefix(heading.name) else panic("no name in {text}"), ",") {
+    match split(entry, "..").map(end => read_member(end)) {
+      [only] => members.push(only)
+      [first, last] => {
+        range = read_range(first, last, heading.scale)
+        expect range.size >= 3
+        members.append(range)
+      }
+      else => panic("a range has two ends")
+    }
+  }
+
+  members
+}
+
+fn read_exceptions(text: Str) -> List<List<Text>> {
+  inside = text.strip_prefix(" except (")?.strip_suffix(")") else panic("not exceptions: {text}")
+  split(inside, "), (").map(tuple => split(tuple, ",").map(member => read_member(member)))
+}
+
+fn expect_to_read_back(block: Block<Text>, headings: [Heading]) {
+  line = block.describe(headings.map(heading => column(heading)))
+  parts = split(line, ";")
+  for key, heading in headings {
+    expect read_set(parts[key].trim(), heading).sorted() == block.sets[key].sorted()
+  }
+
+  expect parts[headings.size..].flat_map(part => read_exceptions(part)) == block.exceptions
+}
+
+const numbers: List<Text> = ["-3", "-2", "-1", "0", "1", "2", "3", "4", "9", "10", "11", "12"]
+
+const awkward: List<Text> = [
+  "", " ", "03", "+5", "-0", "1..3", "1.", ".2", "a, b", "a; b", "(x)", "), (", "except", "\"",
+  "\"1\"", "\\", "\\\"", "a\nb", " x", "x ", "navy blue", "é",
+]
+
+fn most_of(edit rng: Rng, members: [Text]) -> List<Text> {
+  var chosen = members.filter(_ => rng.below(5) > 0)
+  if chosen.is_empty() { chosen.push(members[0]) }
+  rng.shuffle(edit chosen)
+  chosen
+}
+
+test "any block reads back, whatever its scales, members and exceptions" (
+  seed: u64,
+  drawn: [Text],
+) {
+  var rng = random.new(seed), headings = List<Heading>(), sets = List<List<Text>>()
+  members = Set.of(numbers + awkward + drawn).keys()
+  for key in 0..1 + rng.below(3) {
+    scale: Scale = match rng.below(3) {
+      0 => :plain
+      1 => :listed(most_of(edit rng, members))
+      else => :numbered
+    }
+
+    headings.push(Heading { name: if rng.below(3) == 0 { "" } else { "key {key}" }, scale })
+    sets.push(most_of(edit rng, members))
+  }
+
+  exceptions = List.filled_by(rng.below(4), _ => sets.map(set => set[rng.below(set.size)]))
+  expect_to_read_back(Block { sets, exceptions, value: () }, headings)
+}
+
+test "every set of a listed scale reads back, with quoted ends and a member that's off it" {
+  scale: List<Text> = ["", "S", "1..3", "a, b", "L.", "\"", "XL"]
+  for chosen in 1..1 << (scale.size + 1) {
+    var set = List<Text>()
+    for bit, member in scale + ["kids"] {
+      if (chosen >> bit) & 1 == 1 { set.push(member) }
+    }
+
+    block = Block<Text> { sets: [set], exceptions: [[set[0]]], value: () }
+    expect_to_read_back(block, [Heading { name: "size", scale: :listed(scale) }])
+  }
+}
