@@ -65,5 +65,15 @@ fn spelled<K: Shown>(member: K) -> Text {
     and not text.contains("..")
     and text.trim_chars(ascii_set(" .")) == text
     and not text.chars.any(char => char is ',' | ';' | '(' | ')' | '"' or char.is_unsafe_to_print())
-  if is_clear { text } else { json.quote(text) }
+  if is_clear { text } else { json.quote(text).chars.map(char => printable(char)).join("") }
+}
+
+// `json.quote` leaves some characters as they are that would end the line, or reverse the way that
+// the rest of it reads. JSON escapes a character by its UTF-16 units.
+fn printable(char: Char) -> Text {
+  if not char.is_unsafe_to_print() { return "{char}" }
+  code = Int(char)
+  if code < 0x10000 { return "\\u{code.hex(4)}" }
+  (high, low) = (0xd800 + (code - 0x10000) / 0x400, 0xdc00 + code % 0x400)
+  "\\u{high.hex(4)}\\u{low.hex(4)}"
 }

@@ -69,3 +69,8 @@ test "a range's ends and an exception's members are quoted too" {
   expect block.describe([Column.listed("size", sizes), Column.plain("kind")])
     == `size "< 1, or none".."3."; kind "(a)", b; except ("3.", "(a)")`
 }
+
+test "a member can't break the line, or turn the ranges after it around" {
+  expect described(["a\u{2028}b", "\u{85}", "\u{202e}", "\u{7f}", "\u{10fe80}"], Column.plain(""))
+    == `"a\u2028b", "\u0085", "\u202e", "\u007f", "\udbff\ude80"`
+}

@@ -77,6 +77,7 @@ fn read_exceptions(text: Str) -> List<List<Text>> {
 
 fn expect_to_read_back(block: Block<Text>, headings: [Heading]) {
   line = block.describe(headings.map(heading => column(heading)))
+  expect not line.chars.any(char => char.is_unsafe_to_print())
   parts = split(line, ";")
   for key, heading in headings {
     expect read_set(parts[key].trim(), heading).sorted() == block.sets[key].sorted()
