@@ -22,11 +22,20 @@ pub fn fold_tuples_then_expand(tuples: [List<Text>]) -> List<Row<Text>> fails Un
 
 // A run has a member at every position between its ends, so a range adds nothing to the set.
 pub fn number_runs(set: [Int]) -> List<List<Int>> {
+  claim every number in set {
+    any run in result { run.has(number) }
+  }
+
   claim every run in result {
     run.size > 0 and every number in run[0]..=run[run.size - 1] { set.has(number) }
   }
 
   combos.runs(set, number => number)
+}
+
+// No two texts share a position, so a range of whole numbers takes in only members of its set.
+pub proof fn whole_numbers_differ(a: Text, b: Text) {
+  claim if combos.whole_number(a) is some(number) and combos.whole_number(b) == number { a == b }
 }
 
 // Allowing exceptions never gives a longer result than allowing none, if as many orders are tried.

@@ -21,7 +21,8 @@ pub fn Column.listed<K: Key + Copy>(take name: Text, scale: [K]) -> Column<K> {
   Column { name, scale: :listed(Set.of(scale)) }
 }
 
-// A key whose members are consecutive if their positions differ by one.
+// A key whose members are consecutive if their positions differ by one. Give each member its own
+// position, or a range will seem to have all those that share one.
 pub fn Column.numbered(take name: Text, take position_of: fn(K) -> Int?) -> Column<K> {
   Column { name, scale: :numbered(position_of) }
 }
@@ -41,11 +42,76 @@ pub fn Block.describe<K: Key + Copy + Owned + Shown, V>(self, columns: [Column<K
 }
 
 fn Column.describe<K: Key + Copy + Owned + Shown>(self, set: [K]) -> Text {
-  members = runs(set, member => @position_of(member)).map(run => describe_run(run)).join(", ")
+  members = @entries(set).map(entry => entry.text()).join(", ")
   if @name.is_empty() { members } else { "{@name} {members}" }
 }
 
+// What's written between two commas.
+type Entry<K> = single(K) | range(K, K)
+
+// Chooses the ranges and the single members that a set is written as.
+fn Column.entries<K: Key + Copy + Owned>(self, set: [K]) -> List<Entry<K>> {
+  // No member is left out.
+  claim every member in set {
+    any entry in result { @scale.takes_in(entry, member) }
+  }
+
+  // Nothing else is taken in, unless the caller's own function gives two members one position.
+  claim if @scale is not :numbered(_) or @scale.tells_members_apart() {
+    every entry in result {
+      every member: K {
+        if @scale.takes_in(entry, member) { set.has(member) }
+      }
+    }
+  }
+
+  var entries = List<Entry<K>>()
+  found = runs(set, member => @position_of(member))
+  for at, run in found {
+    invariant every done in found[..at] {
+      every member in done {
+        any entry in entries { @scale.takes_in(entry, member) }
+      }
+    }
+
+    invariant if @scale.tells_members_apart() {
+      every entry in entries {
+        every member: K {
+          if @scale.takes_in(entry, member) { set.has(member) }
+        }
+      }
+    }
+
+    entries.append(@run_entries(run))
+  }
+
+  entries
+}
+
+fn Column.run_entries<K: Key + Copy + Owned>(self, run: [K]) -> List<Entry<K>> {
+  proved require every i in 1..run.size {
+    @scale.place(run[i - 1]) is some(a) and @scale.place(run[i]) is some(b) and b == a + 1
+  }
+
+  claim every member in run {
+    any entry in result { @scale.takes_in(entry, member) }
+  }
+
+  claim if @scale.tells_members_apart() {
+    every entry in result {
+      every member: K {
+        if @scale.takes_in(entry, member) { run.has(member) }
+      }
+    }
+  }
+
+  if run.size >= shortest_range { return [:range(run[0], run[run.size - 1])] }
+  run.map(member => Entry.single(member))
+}
+
 fn Column.position_of(self, member: K) -> Int? {
+  claim result == @scale.place(member)
+
   match @scale {
     :unordered => none
     :listed(members) => members.position(member)
@@ -53,9 +119,38 @@ fn Column.position_of(self, member: K) -> Int? {
   }
 }
 
-fn describe_run<K: Shown>(run: [K]) -> Text {
-  if run.size >= shortest_range { return "{spelled(run[0])}..{spelled(run[run.size - 1])}" }
-  run.map(member => spelled(member)).join(", ")
+// How a reader takes an entry: a range has everything on the scale from one end to the other.
+spec fn Scale.takes_in(self, entry: Entry<K>, member: K) -> Bool {
+  match entry {
+    :single(only) => member == only
+    :range(first, last) => @place(first) is some(from)
+      and @place(last) is some(to)
+      and @place(member) is some(at)
+      and from <= at <= to
+  }
+}
+
+spec fn Scale.place(self, member: K) -> Int? {
+  match self {
+    :unordered => none
+    :listed(members) => members.position(member)
+    :numbered(position_of) => position_of(member)
+  }
+}
+
+spec fn Scale.tells_members_apart(self) -> Bool {
+  every a: K {
+    every b: K {
+      if @place(a) is not none and @place(a) == @place(b) { a == b }
+    }
+  }
+}
+
+fn Entry.text<K: Shown>(self) -> Text {
+  match self {
+    :single(member) => spelled(member)
+    :range(first, last) => "{spelled(first)}..{spelled(last)}"
+  }
 }
 
 // Quotes a member that could be misread as several, as a range or as none.

@@ -36,6 +36,8 @@ pub fn runs<K: Equal + Copy + Owned>(set: [K], position_of: fn(K) -> Int?) -> Li
 // The position of a text that's a whole number. Only the usual spelling counts, so that "007" isn't
 // hidden in a range that reads as having "7".
 pub fn whole_number(text: Text) -> Int? {
+  claim if result is some(number) { text == "{number}" }
+
   number = try text.to_int()
   if "{number}" == text { number } else { none }
 }
