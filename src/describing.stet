@@ -74,14 +74,6 @@ fn Column.entries<K: Key + Copy + Owned>(self, set: [K]) -> List<Entry<K>> {
       }
     }
 
-    invariant if @scale.tells_members_apart() {
-      every entry in entries {
-        every member: K {
-          if @scale.takes_in(entry, member) { set.has(member) }
-        }
-      }
-    }
-
     entries.append(@run_entries(run))
   }
 

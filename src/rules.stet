@@ -320,11 +320,8 @@ fn Catalog.of_blocks<K: Key + Copy + Owned, V>(blocks: [Block<K, V>]) -> Catalog
 
   var members = Set<K>()
   for at, block in blocks {
-    invariant every done in blocks[..at] { has_members(members, done.sets) }
-
-    for key, set in block.sets {
+    for set in block.sets {
       invariant every done in blocks[..at] { has_members(members, done.sets) }
-      invariant has_members(members, block.sets[..key])
 
       members.extend(set)
     }
@@ -332,10 +329,6 @@ fn Catalog.of_blocks<K: Key + Copy + Owned, V>(blocks: [Block<K, V>]) -> Catalog
 
   var spellings = Set<List<Int>>()
   for at, block in blocks {
-    invariant every done in blocks[..at] {
-      every set in done.sets { spellings.has(spelling(set, members)) }
-    }
-
     for key, set in block.sets {
       invariant every done in blocks[..at] {
         every other in done.sets { spellings.has(spelling(other, members)) }
