@@ -45,24 +45,29 @@ A repeated row counts once. Folding fails with `UnevenRow` if the rows don't all
 
 **Options.** Each fold takes an `Options` as its last argument. `max_exceptions` is the most that one block may have, and is 3 unless you set it. With 0 there are none. No limit gives a longer result than 0 does, but a higher limit can give a longer one than a lower limit. `max_orders` is how many key orders are followed at once. The default, 24, covers every order of four keys, and with more keys the most promising ones are followed. The result is the shortest that was found, and a shorter one may exist.
 
-**Ranges.** `Column.plain(name)` writes every member out. `Column.listed(name, scale)` takes all of a key's members in order, and `Column.numbered(name, position_of)` takes a function that gives a member's position, such as `combos.whole_number` for digits in a Text. Both show three or more consecutive members as `first..last`, which includes both ends.
+**Ranges.** `Column.plain(name)` writes every member out. `Column.listed(name, scale)` takes all of a key's members in order, and `Column.numbered(name, position_of)` takes a function that gives a member's position, such as `combos.whole_number` for digits in a Text. Give each member its own position, or a range will seem to have all those that share one. Both show three or more consecutive members as `first..last`, which includes both ends.
 
 **Speed.** A few hundred rows take about a millisecond, and a million rows of three keys take 1 to 8 seconds. Many keys cost more: 2,000 tangled rows of thirty keys take about 7 seconds, and a lower `max_orders` cuts that. bench/main.stet has these cases.
 
 ## What's proved
-These rules are checked on every fold. The check is proved to let no result through that breaks one, and the fold panics if it finds one. That the search always passes the check is only tested.
+**Checked on every fold.** The fold panics if its result breaks one of these rules. The checks are proved to refuse every result that breaks one, and no other.
 - The blocks stand for exactly the distinct rows that you gave, each with its own value.
 - No tuple is in two blocks, or twice in one.
 - No two blocks without exceptions share a value and differ along just one key.
 - No block has more exceptions than the limit. Each is one of its block's combinations, is listed once, and isn't a row with the block's own value.
 - Each block stands for some tuple, and each member of its sets is in one.
 
-These are proved outright, for calls that return:
-- A fold fails only for uneven or conflicting rows, and always does for those.
-- `fold_rows` never gives a longer result than it would with `max_exceptions: 0` and the same `max_orders`.
+**Proved outright,** for calls that return:
+- A fold fails only for uneven or conflicting rows, and always does for those. The rows that it names are at fault.
+- `fold_rows`, which the other folds call, never gives a longer result than it would with `max_exceptions: 0` and the same `max_orders`. No other two limits are compared.
 - `expand` and `tuples` list just the tuples that `has` accepts, so expanding a fold's result gives back its rows.
 - `runs` loses and adds no member, and no run skips a position.
+- The ranges and single members that `describe` chooses for a set stand for all of its members, and for nothing else on the key's scale. With `Column.numbered`, the second half needs each member to have its own position, as it does with `whole_number`. Writing them out as text is only tested.
 
-The proofs are checked for keys of Text and Int, and for the key and position functions that this project passes.
+The proofs are checked for keys of Text or Int, and for the key and position functions that this project passes.
 
-These are only tested: that the result is as short as the best order's for up to four keys, that exceptions aren't used when they'd only tie, which rows a failure names, and the text that `describe` writes, including its ranges.
+**Only tested:**
+- That valid rows get an answer, and not a panic. The tests fold drawn rows with up to 12 keys and five values, fixed ones with up to 140 keys, every 3 by 3 grid of two values and gaps, and a million rows.
+- That the result is as short as the best order's for up to four keys, and that exceptions aren't used when they'd only tie.
+- The order of values and of members, and that a failure names the first row at fault.
+- That `Column.listed` keeps your scale's order, and the text that `describe` writes. Whole lines are read back, with all three kinds of column, quoted members and exceptions.
