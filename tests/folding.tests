@@ -49,6 +49,14 @@ test "two values for one tuple are refused" {
     == "the rows at indexes 1 and 3 have the same keys but different values"
 }
 
+test "a failure names the first row at fault" {
+  expect combos.fold(tuples("ax b c")) fails UnevenRow { row: 1 }
+  expect combos.fold_rows(priced("ax ay", 7) + priced("ay ax", 5)) fails Conflict {
+    earlier: 1,
+    later: 2,
+  }
+}
+
 type Detail = color(Text) | warehouse(Int)
 
 test "a variant lets the keys have different types" {
