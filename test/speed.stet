@@ -1,0 +1,47 @@
+// Compares the times of folds whose costs should be related. Only ratios are tested, so the
+// machine's own speed doesn't matter.
+
+import combos { Block, Options }
+import random
+
+const no_limit = 1 << 56
+
+data Job { tuples: List<List<Text>>, options: Options }
+
+// All of a grid's tuples, apart from some that are chosen at random.
+fn grid(sizes: [Int], gap_count: Int, options: Options) -> Job {
+  var rng = random.new(1)
+  whole = Block { sets: sizes.map(size => List.filled_by(size, n => "item {n}")), value: () }
+  var tuples = whole.tuples()
+  for _ in 0..gap_count { _ = tuples.swap_remove(rng.below(tuples.size)) }
+  Job { tuples, options }
+}
+
+fn seconds(job: Job) -> F64 {
+  start = Clock.monotonic()
+  blocks = combos.fold(job.tuples, job.options) catch _ { panic("a grid's rows are even") }
+  if blocks.is_empty() { panic("every job has tuples") }
+  (Clock.monotonic() - start).float_seconds()
+}
+
+// A busy machine can slow either job, so a ratio that's too high is measured again.
+fn is_within(most: F64, name: Str, job: Job, baseline: Job) -> Bool {
+  for _ in 0..3 {
+    ratio = seconds(job) / seconds(baseline)
+    Console.print("{name}: {ratio.to_fixed(1)} times as long, and {most} is allowed")
+    if ratio <= most { return true }
+  }
+
+  false
+}
+
+fn constant_keys_are_cheap_at_the_end() -> Bool {
+  options = Options { max_exceptions: no_limit }
+  (last, first) = (grid([300, 300, 1, 1, 1], 900, options), grid([1, 1, 1, 300, 300], 900, options))
+  is_within(5.0, "constant keys last, against first", last, first)
+}
+
+fn main() -> u8 {
+  verdicts = [constant_keys_are_cheap_at_the_end()]
+  if verdicts.has(false) { 1 } else { 0 }
+}
