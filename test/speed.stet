@@ -35,13 +35,25 @@ fn is_within(most: F64, name: Str, job: Job, baseline: Job) -> Bool {
   false
 }
 
-fn constant_keys_are_cheap_at_the_end() -> Bool {
-  options = Options { max_exceptions: no_limit }
-  (last, first) = (grid([300, 300, 1, 1, 1], 900, options), grid([1, 1, 1, 300, 300], 900, options))
-  is_within(5.0, "constant keys last, against first", last, first)
+// The order in which the caller lists the keys makes little difference.
+fn any_key_can_be_first(sizes: [Int], gap_count: Int, max_exceptions: Size) -> Bool {
+  options = Options { max_exceptions }
+  baseline = grid(sizes, gap_count, options)
+  var is_passing = true
+  for first in 1..sizes.size {
+    rotated = sizes[first..] + sizes[..first]
+    name = "{rotated} against {sizes}, with a limit of {max_exceptions}"
+    if not is_within(5.0, name, grid(rotated, gap_count, options), baseline) { is_passing = false }
+  }
+
+  is_passing
 }
 
 fn main() -> u8 {
-  verdicts = [constant_keys_are_cheap_at_the_end()]
+  verdicts = [
+    any_key_can_be_first([1, 1, 1, 300, 300], 900, no_limit),
+    any_key_can_be_first([1, 1, 2, 1000, 40], 800, 100),
+    any_key_can_be_first([1, 1, 1, 1, 1, 1, 12, 12, 12, 12], 3, 3),
+  ]
   if verdicts.has(false) { 1 } else { 0 }
 }

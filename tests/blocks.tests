@@ -19,6 +19,12 @@ test "no sets make one empty tuple, and an empty set makes none" {
   expect Block<Int, ()> { sets: [[1, 2], []], value: () }.tuples() == []
 }
 
+test "an empty set makes no tuples at once, however many combinations the others have" {
+  var sets = List.filled(40, [0, 1].list())
+  sets[each(0..40)] = []
+  expect Block { sets, value: () }.tuples() == []
+}
+
 test "expanding gives each tuple its block's value" {
   hat = Block<Text, Int> { sets: [["L"], ["red"]], value: 5 }
   expect combos.expand([shirts(), hat]).map(row => "{row.keys.join(" ")} {row.value}")
