@@ -63,6 +63,9 @@ internal fn is_combination<K: Equal>(sets: [List<K>], tuple: [K]) -> Bool {
 internal fn combinations<K: Equal + Copy + Owned>(sets: [List<K>]) -> List<List<K>> {
   claim every tuple: List<K> { result.has(tuple) == is_combination(sets, tuple) }
 
+  // Otherwise every prefix before an empty set would be listed, only to be dropped.
+  if sets.any(set => set.is_empty()) { return [] }
+
   var tuples: List<List<K>> = [[]]
   for set in sets { tuples = extended(tuples, set) }
 
