@@ -49,11 +49,18 @@ fn any_key_can_be_first(sizes: [Int], gap_count: Int, max_exceptions: Size) -> B
   is_passing
 }
 
+// One block takes in thousands of others, one at a time, and gains exceptions from each.
+fn many_exceptions_are_cheap() -> Bool {
+  job = grid([15_000, 40], 120_000, Options { max_exceptions: no_limit })
+  is_within(10.0, "no limit against the default", job, Job { ..job, options: Options {} })
+}
+
 fn main() -> u8 {
   verdicts = [
     any_key_can_be_first([1, 1, 1, 300, 300], 900, no_limit),
     any_key_can_be_first([1, 1, 2, 1000, 40], 800, 100),
     any_key_can_be_first([1, 1, 1, 1, 1, 1, 12, 12, 12, 12], 3, 3),
+    many_exceptions_are_cheap(),
   ]
   if verdicts.has(false) { 1 } else { 0 }
 }
