@@ -53,6 +53,13 @@ test "an exception may have another value, but not the block's own" {
   expect not check_exceptions(blocks, values, 3)
 }
 
+// Searching the large set for each exception would go far past a test's limit.
+test "many exceptions to a large set are checked quickly" {
+  members = List.filled_by(300_000, n => Int(n))
+  large = Block { ..block([members, [0, 1, 2]]), exceptions: members.map(n => [n, n % 3].list()) }
+  expect check_exceptions([large], Map(), members.size)
+}
+
 test "a block that stands for no tuple is caught" {
   expect not check_members(block([[1, 2], []]))
   expect not check_members(Block { ..block([[1], [1]]), exceptions: [[1, 1]] })

@@ -49,10 +49,15 @@ fn any_key_can_be_first(sizes: [Int], gap_count: Int, max_exceptions: Size) -> B
   is_passing
 }
 
-// One block takes in thousands of others, one at a time, and gains exceptions from each.
-fn many_exceptions_are_cheap() -> Bool {
-  job = grid([15_000, 40], 120_000, Options { max_exceptions: no_limit })
-  is_within(10.0, "no limit against the default", job, Job { ..job, options: Options {} })
+// Eight times the rows would take 64 times as long if the work were quadratic. It takes somewhat
+// over eight as it is, since less of them fits in the processor's caches.
+fn time_follows_rows(other_sizes: [Int], gaps_per_member: Int, max_exceptions: Size) -> Bool {
+  [few, many] = [2000, 16_000].map(
+    size => grid([size] + other_sizes, size * gaps_per_member, Options { max_exceptions })
+  ) else panic("there are two sizes")
+
+  name = "8 times the members by {other_sizes}, with a limit of {max_exceptions}"
+  is_within(28.0, name, many, few)
 }
 
 fn main() -> u8 {
@@ -60,7 +65,10 @@ fn main() -> u8 {
     any_key_can_be_first([1, 1, 1, 300, 300], 900, no_limit),
     any_key_can_be_first([1, 1, 2, 1000, 40], 800, 100),
     any_key_can_be_first([1, 1, 1, 1, 1, 1, 12, 12, 12, 12], 3, 3),
-    many_exceptions_are_cheap(),
+    time_follows_rows([40], 8, no_limit),
+    time_follows_rows([40], 8, 3),
+    time_follows_rows([30], 3, 10_000),
+    time_follows_rows([20, 2], 4, no_limit),
   ]
   if verdicts.has(false) { 1 } else { 0 }
 }
