@@ -55,7 +55,7 @@ pub fn expand<K: Key + Copy + Owned, V: Equal + Copy + Owned>(
   rows
 }
 
-internal fn is_combination<K: Equal>(sets: [List<K>], tuple: [K]) -> Bool {
+fn is_combination<K: Equal>(sets: [List<K>], tuple: [K]) -> Bool {
   tuple.size == sets.size and every key in 0..sets.size { sets[key].has(tuple[key]) }
 }
 

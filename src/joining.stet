@@ -12,7 +12,7 @@ import ./ids { Id, IdBlock }
 const neighbor_count = 16
 
 // A block, with what's needed to compare it quickly. `hashes` has one for each set, and `hash` is
-// all of them combined.
+// all of them combined. The block's exceptions are in no order.
 type Piece { block: IdBlock, tuple_count: Int, hashes: List<u64>, hash: u64 }
 
 // All the tuples that have the blocks' value, and the most exceptions that a block may have.
@@ -41,7 +41,7 @@ pub fn Joiner.join(self, take blocks: List<IdBlock>) -> List<IdBlock> {
       }
     }
 
-    if pieces.size >= count_before { return pieces.map(piece => piece.block) }
+    if pieces.size >= count_before { return pieces.map(piece => piece.sorted_block()) }
   }
 }
 
@@ -93,17 +93,17 @@ fn Joiner.join_neighbors(self, take pieces: List<Piece>) -> List<Piece> {
 
   var kept = List<Piece>()
   for piece in take pieces {
-    var best: (Int, IdBlock)? = none, best_saving = 0
+    var best: (Int, List<List<Id>>)? = none, best_saving = 0
     for at in max(kept.size - neighbor_count, 0)..kept.size {
       saving = @saving(kept[at], piece) else continue
-      if saving > best_saving and @joined(kept[at], piece) is some(block) {
-        (best, best_saving) = ((at, block), saving)
+      if saving > best_saving and @added_exceptions(kept[at], piece) is some(exceptions) {
+        (best, best_saving) = ((at, exceptions), saving)
       }
     }
 
-    if take best is some((at, block)) {
-      _ = kept.remove(at)
-      kept.push(Piece.new(block))
+    if take best is some((at, exceptions)) {
+      partner = kept.remove(at)
+      kept.push(joined(partner, piece, exceptions))
     } else {
       kept.push(piece)
     }
@@ -127,31 +127,56 @@ fn Joiner.saving(self, a: Piece, b: Piece) -> Int? {
   if exception_count > @max_exceptions { return none }
 
   // So many exceptions couldn't be shorter, and their length might overflow.
-  length_apart = a.block.length() + b.block.length()
+  length_apart = a.length() + b.length()
   if exception_count > length_apart { return none }
   length_apart - (1 + member_count + exception_count * a.block.sets.size)
 }
 
-// Returns one block for the tuples of both pieces, or none if it would cut into a third piece.
-fn Joiner.joined(self, a: Piece, b: Piece) -> IdBlock? {
-  // Only the combinations outside one piece are visited, so let that be the larger one.
-  large = if a.tuple_count >= b.tuple_count { a.block } else { b.block }
+// Returns the exceptions that the larger piece would gain by taking in the other, or none if it
+// would cut into a third piece. Only the combinations outside the larger one are visited.
+fn Joiner.added_exceptions(self, a: Piece, b: Piece) -> List<List<Id>>? {
+  large = if a.tuple_count >= b.tuple_count { a } else { b }
+  small = if a.tuple_count >= b.tuple_count { b } else { a }
+  added = large.lacking(small)
 
-  var sets = copy large.sets, exceptions = copy large.exceptions, gained = 0
-  for key in 0..sets.size {
-    members = as_set(a.block.sets[key] + b.block.sets[key])
-    sets[key] = members.filter(id => not has_id(large.sets[key], id))
+  var exceptions = List<List<Id>>(), gained = 0
+  for key, members in added {
+    if members.is_empty() { continue }
+
+    // These make the combinations whose last new member is this key's.
+    sets = List.filled_by(added.size, other => {
+      if other == key { return members }
+      if other < key {
+        with_ids(large.block.sets[other], added[other])
+      } else {
+        large.block.sets[other]
+      }
+    })
+
     for tuple in combos.combinations(sets) {
       if @tuples.has(tuple) { gained += 1 } else { exceptions.push(tuple) }
     }
-
-    sets[key] = members
   }
 
   // Any tuple that's gained, beyond the smaller piece's own, belongs to another.
-  if gained > min(a.tuple_count, b.tuple_count) { return none }
-  exceptions.sort()
-  Block { sets, exceptions, value: () }
+  if gained > small.tuple_count { none } else { exceptions }
+}
+
+// One piece may take in thousands of others, so the larger one is extended and not built again.
+fn joined(take a: Piece, take b: Piece, take added_exceptions: List<List<Id>>) -> Piece {
+  var large = a, small = b
+  if large.tuple_count < small.tuple_count { swap(edit large, edit small) }
+
+  for key, members in large.lacking(small) {
+    if members.is_empty() { continue }
+    large.block.sets[key] = with_ids(large.block.sets[key], members)
+    large.hashes[key] ^= hash_of(key, members)
+    large.hash ^= hash_of(key, members)
+  }
+
+  large.block.exceptions.append(added_exceptions)
+  large.tuple_count += small.tuple_count
+  large
 }
 
 fn Piece.new(take block: IdBlock) -> Piece {
@@ -165,6 +190,21 @@ fn Piece.new(take block: IdBlock) -> Piece {
   Piece { tuple_count: count - block.exceptions.size, block, hashes, hash }
 }
 
+// For each key, the other piece's members that this one doesn't have.
+fn Piece.lacking(self, other: Piece) -> List<List<Id>> {
+  sets = @block.sets
+  List.filled_by(sets.size, key => other.block.sets[key].filter(id => not has_id(sets[key], id)))
+}
+
+// The block's length, without visiting each exception.
+fn Piece.length(self) -> Int {
+  1 + @block.sets.sum(set => set.size) + @block.exceptions.size * @block.sets.size
+}
+
+fn Piece.sorted_block(self) -> IdBlock {
+  Block { ..@block, exceptions: @block.exceptions.sorted() }
+}
+
 // Returns none if there are too many to count.
 fn combination_count(sets: [List<Id>]) -> Int? {
   var count = 1
@@ -172,10 +212,12 @@ fn combination_count(sets: [List<Id>]) -> Int? {
   count
 }
 
-// A collision does no harm, since it only has two pieces compared that needn't have been.
+// Each member adds a part of its own, so a set's hash can be updated as it grows. A collision does
+// no harm, since it only has two pieces compared that needn't have been.
 fn hash_of(key: Size, set: [Id]) -> u64 {
-  var hash = scrambled(u64(key) + 1)
-  for id in set { hash = scrambled(hash +% u64(id)) }
+  seed = scrambled(u64(key) + 1)
+  var hash: u64 = 0
+  for id in set { hash ^= scrambled(seed +% u64(id)) }
   hash
 }
 
@@ -185,6 +227,21 @@ fn scrambled(n: u64) -> u64 {
 }
 
 fn has_id(set: [Id], id: Id) -> Bool { set.get(set.partition_point(other => other < id)) == id }
+
+// Adds members that the set lacks, which have to be in ascending order too.
+fn with_ids(set: [Id], added: [Id]) -> List<Id> {
+  var all = List<Id>(), from = 0
+  all.reserve(set.size + added.size)
+  for id in added {
+    to = set.partition_point(other => other < id)
+    all.extend(set[from..to])
+    all.push(id)
+    from = to
+  }
+
+  all.extend(set[from..])
+  all
+}
 
 fn as_set(take members: List<Id>) -> List<Id> {
   members.sort()

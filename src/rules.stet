@@ -165,9 +165,20 @@ pub fn check_exceptions<K: Key + Copy + Owned, V: Equal>(
 fn check_holes<K: Key + Copy + Owned, V>(block: Block<K, V>) -> Bool {
   claim result == has_distinct_holes(block)
 
+  if block.exceptions.is_empty() { return true }
+  if block.exceptions.any(tuple => tuple.size != block.sets.size) { return false }
+
+  for key, set in block.sets {
+    invariant every tuple in block.exceptions {
+      every done in 0..key { block.sets[done].has(tuple[done]) }
+    }
+
+    members = Set.of(set)
+    if not block.exceptions.all(tuple => members.has(tuple[key])) { return false }
+  }
+
   var seen = Set<List<K>>()
-  block.exceptions.all(tuple => combos.is_combination(block.sets, tuple))
-    and add_all_new(edit seen, block.exceptions)
+  add_all_new(edit seen, block.exceptions)
 }
 
 // Checks that the blocks list each of these tuples once, with its value, and list no other.
