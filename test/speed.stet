@@ -60,6 +60,13 @@ fn time_follows_rows(other_sizes: [Int], gaps_per_member: Int, max_exceptions: S
   is_within(28.0, name, many, few)
 }
 
+// Eight keys have 40,320 orders, which is 32 times as many as the baseline follows.
+fn every_order_is_affordable() -> Bool {
+  few = grid(List.filled(8, 2), 128, Options { max_exceptions: 0, max_orders: 1260 })
+  all = Job { ..few, options: Options { max_exceptions: 0, max_orders: 40_320 } }
+  is_within(40.0, "every order of eight keys", all, few)
+}
+
 fn main() -> u8 {
   verdicts = [
     any_key_can_be_first([1, 1, 1, 300, 300], 900, no_limit),
@@ -69,6 +76,7 @@ fn main() -> u8 {
     time_follows_rows([40], 8, 3),
     time_follows_rows([30], 3, 10_000),
     time_follows_rows([20, 2], 4, no_limit),
+    every_order_is_affordable(),
   ]
   if verdicts.has(false) { 1 } else { 0 }
 }
