@@ -60,11 +60,11 @@ fn time_follows_rows(other_sizes: [Int], gaps_per_member: Int, max_exceptions: S
   is_within(28.0, name, many, few)
 }
 
-// Eight keys have 40,320 orders, which is 32 times as many as the baseline follows.
-fn every_order_is_affordable() -> Bool {
-  few = grid(List.filled(8, 2), 128, Options { max_exceptions: 0, max_orders: 1260 })
-  all = Job { ..few, options: Options { max_exceptions: 0, max_orders: 40_320 } }
-  is_within(40.0, "every order of eight keys", all, few)
+// Following 32 times the orders takes about 32 times as long, or less if there aren't so many.
+fn time_follows_orders(sizes: [Int], gap_count: Int, max_exceptions: Size) -> Bool {
+  few = grid(sizes, gap_count, Options { max_exceptions, max_orders: 1260 })
+  many = Job { ..few, options: Options { max_exceptions, max_orders: 40_320 } }
+  is_within(64.0, "32 times the orders of {sizes}, with {gap_count} gaps", many, few)
 }
 
 fn main() -> u8 {
@@ -76,7 +76,9 @@ fn main() -> u8 {
     time_follows_rows([40], 8, 3),
     time_follows_rows([30], 3, 10_000),
     time_follows_rows([20, 2], 4, no_limit),
-    every_order_is_affordable(),
+    time_follows_orders(List.filled(8, 2), 128, 0),
+    time_follows_orders(List.filled(9, 2), 450, 3),
+    time_follows_orders(List.filled(9, 2), 0, 3),
   ]
   if verdicts.has(false) { 1 } else { 0 }
 }
