@@ -42,11 +42,14 @@ pub fn follow_orders(tuples: [List<Id>], max_orders: Size) -> Results {
   for _ in 0..=tuples[0].size {
     for attempt in replace(edit open, []) {
       followers = attempt.followers(edit sets)
-      if followers.is_empty() { keep_shortest(edit finished, [attempt], max_orders) }
-      keep_shortest(edit open, followers, max_orders)
+      if followers.is_empty() { add_attempts(edit finished, [attempt], max_orders) }
+      add_attempts(edit open, followers, max_orders)
     }
+
+    keep_shortest(edit open, max_orders)
   }
 
+  keep_shortest(edit finished, max_orders)
   Results { sets, finished }
 }
 
@@ -69,8 +72,13 @@ fn Attempt.followers(self, edit sets: SetTable) -> List<Attempt> {
   followers
 }
 
-fn keep_shortest(edit kept: List<Attempt>, take more: List<Attempt>, count: Size) {
+// Lets up to twice `count` attempts gather, since sorting after each would take quadratic time.
+fn add_attempts(edit kept: List<Attempt>, take more: List<Attempt>, count: Size) {
   kept.append(more)
+  if kept.size >= 2 * count { keep_shortest(edit kept, count) }
+}
+
+fn keep_shortest(edit kept: List<Attempt>, count: Size) {
   kept.sort_by(attempt => (attempt.length, attempt.layout.cells.size))
   kept.truncate(count)
 }
