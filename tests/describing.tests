@@ -74,3 +74,8 @@ test "a member can't break the line, or turn the ranges after it around" {
   expect described(["a\u{2028}b", "\u{85}", "\u{202e}", "\u{7f}", "\u{10fe80}"], Column.plain(""))
     == `"a\u2028b", "\u0085", "\u202e", "\u007f", "\udbff\ude80"`
 }
+
+test "a no-break space or a wide one at either end is quoted, as a plain space is" {
+  expect described(["red", "red\u{a0}", "\u{3000}", "navy\u{a0}blue"], Column.plain(""))
+    == "red, \"red\u{a0}\", \"\u{3000}\", navy\u{a0}blue"
+}
