@@ -3,6 +3,7 @@
 import combos { Block, Column, whole_number }
 import json
 import random { Rng }
+import unicode
 
 type Scale = plain | listed(List<Text>) | numbered
 data Heading { name: Text, scale: Scale }
@@ -34,7 +35,7 @@ fn split(text: Str, separator: Str) -> List<Text> {
 
 // Spaces around a member can't be seen, so they're dropped.
 fn read_member(written: Str) -> Text {
-  text = written.trim()
+  text = unicode.trim(written)
   expect not text.is_empty()
   if text.starts_with("\"") { json.unquote(text) else panic("bad quotes in {text}") } else { text }
 }
@@ -131,5 +132,22 @@ test "every set of a listed scale reads back, with quoted ends and a member that
 
     block = Block<Text> { sets: [set], exceptions: [[set[0]]], value: () }
     expect_to_read_back(block, [Heading { name: "size", scale: :listed(scale) }])
+  }
+}
+
+test "a member reads back with any of Unicode's spaces at either end, or alone" {
+  spaces = List
+    .filled_by(0x10000, code => Char.of(u32(code)))
+    .filter_map(char => char)
+    .filter(char => char.is_space())
+  for space in spaces {
+    members: List<Text> = ["x", "{space}", "{space}x", "x{space}", "x{space}y"]
+    block = Block<Text> {
+      sets: [members],
+      exceptions: members.map(member => [member].list()),
+      value: (),
+    }
+
+    expect_to_read_back(block, [Heading { name: "key", scale: :plain }])
   }
 }
