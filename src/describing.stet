@@ -3,6 +3,7 @@
 part of combos
 
 import json
+import unicode
 
 // A run of two is no shorter as a range.
 const shortest_range = 3
@@ -150,7 +151,7 @@ fn spelled<K: Shown>(member: K) -> Text {
   text = "{member}"
   is_clear = not text.is_empty()
     and not text.contains("..")
-    and text.trim_chars(ascii_set(" .")) == text
+    and unicode.trim(text).trim_chars(".") == text
     and not text.chars.any(char => char is ',' | ';' | '(' | ')' | '"' or char.is_unsafe_to_print())
   if is_clear { text } else { json.quote(text).chars.map(char => printable(char)).join("") }
 }
