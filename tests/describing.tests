@@ -79,3 +79,9 @@ test "a no-break space or a wide one at either end is quoted, as a plain space i
   expect described(["red", "red\u{a0}", "\u{3000}", "navy\u{a0}blue"], Column.plain(""))
     == "red, \"red\u{a0}\", \"\u{3000}\", navy\u{a0}blue"
 }
+
+test "a column's name can't break the line, or pass for two keys" {
+  expect described(["S"], Column.plain("size\n(EU)")) == `"size\n(EU)" S`
+  expect described(["S"], Column.plain("size; fit")) == `"size; fit" S`
+  expect described(["S"], Column.plain("size (EU), no.")) == "size (EU), no. S"
+}
