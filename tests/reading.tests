@@ -54,9 +54,21 @@ fn read_range(first: Text, last: Text, scale: Scale) -> List<Text> {
   }
 }
 
+// Returns what follows a key's name, which may be in quotes.
+fn after_name(text: Str, name: Str) -> Str {
+  if name.is_empty() { return text }
+  if not text.starts_with("\"") {
+    return text.strip_prefix(name) else panic("no name in {text}")
+  }
+
+  quoted = split(text, " ")[0]
+  expect json.unquote(quoted) == name
+  text[quoted.size..]
+}
+
 fn read_set(text: Str, heading: Heading) -> List<Text> {
   var members = List<Text>()
-  for entry in split(text.strip_prefix(heading.name) else panic("no name in {text}"), ",") {
+  for entry in split(after_name(text, heading.name), ",") {
     match split(entry, "..").map(end => read_member(end)) {
       [only] => members.push(only)
       [first, last] => {
@@ -72,16 +84,17 @@ fn read_set(text: Str, heading: Heading) -> List<Text> {
 }
 
 fn read_exceptions(text: Str) -> List<List<Text>> {
-  inside = text.strip_prefix(" except (")?.strip_suffix(")") else panic("not exceptions: {text}")
+  inside = text.strip_prefix("except (")?.strip_suffix(")") else panic("not exceptions: {text}")
   split(inside, "), (").map(tuple => split(tuple, ",").map(member => read_member(member)))
 }
 
 fn expect_to_read_back(block: Block<Text>, headings: [Heading]) {
   line = block.describe(headings.map(heading => column(heading)))
   expect not line.chars.any(char => char.is_unsafe_to_print())
-  parts = split(line, ";")
+  parts = split(line, "; ")
+  expect split(line, ";").size == parts.size
   for key, heading in headings {
-    expect read_set(parts[key].trim(), heading).sorted() == block.sets[key].sorted()
+    expect read_set(parts[key], heading).sorted() == block.sets[key].sorted()
   }
 
   expect parts[headings.size..].flat_map(part => read_exceptions(part)) == block.exceptions
@@ -101,7 +114,7 @@ fn most_of(edit rng: Rng, members: [Text]) -> List<Text> {
   chosen
 }
 
-test "any block reads back, whatever its scales, members and exceptions" (
+test "any block reads back, whatever its names, scales, members and exceptions" (
   seed: u64,
   drawn: [Text],
 ) {
@@ -114,7 +127,8 @@ test "any block reads back, whatever its scales, members and exceptions" (
       else => :numbered
     }
 
-    headings.push(Heading { name: if rng.below(3) == 0 { "" } else { "key {key}" }, scale })
+    name = ["", "key {key}", members[rng.below(members.size)]][rng.below(3)]
+    headings.push(Heading { name, scale })
     sets.push(most_of(edit rng, members))
   }
 
