@@ -23,5 +23,5 @@
 - Ranges don't count toward a result's length, since they're only a way to show it.
 - A range stands for every position from one end to the other. So rule 6 needs a caller's own `position_of` to give each member a different position, which the package can't check.
 - Members are consecutive by their key's scale, and not by being neighbors in the data. A member that isn't on the scale is written out after the rest. `whole_number` gives no position to "007" or "+7".
-- `describe` puts a member in JSON's quotes if it's empty, begins or ends with a dot or any kind of space, or has `..`, a comma, a semicolon, a parenthesis, a double quote, a control character, a line separator or a mark that changes the direction of text. Those last three are escaped, as in `\u2028`.
+- `describe` puts a member in JSON's quotes if it's empty, begins or ends with a dot or any kind of space, or has `..`, a comma, a semicolon, a parenthesis, a double quote, a control character, a line separator or a mark that changes the direction of text. Those last three are escaped, as in `\u2028`. A column's name is quoted only if it has a semicolon, a double quote or one of those three.
 - No rows give no blocks, and rows with no keys give one block with no sets.

@@ -44,7 +44,9 @@ pub fn Block.describe<K: Key + Copy + Owned + Shown, V>(self, columns: [Column<K
 
 fn Column.describe<K: Key + Copy + Owned + Shown>(self, set: [K]) -> Text {
   members = @entries(set).map(entry => entry.text()).join(", ")
-  if @name.is_empty() { members } else { "{@name} {members}" }
+  if @name.is_empty() { return members }
+  name = if @name.chars.any(breaks_up_line) { quoted(@name) } else { @name }
+  "{name} {members}"
 }
 
 // What's written between two commas.
@@ -152,9 +154,14 @@ fn spelled<K: Shown>(member: K) -> Text {
   is_clear = not text.is_empty()
     and not text.contains("..")
     and unicode.trim(text).trim_chars(".") == text
-    and not text.chars.any(char => char is ',' | ';' | '(' | ')' | '"' or char.is_unsafe_to_print())
-  if is_clear { text } else { json.quote(text).chars.map(char => printable(char)).join("") }
+    and not text.chars.any(char => char is ',' | '(' | ')' or breaks_up_line(char))
+  if is_clear { text } else { quoted(text) }
 }
+
+// These have to be in quotes wherever they are, or they'd hide where a key or the line ends.
+fn breaks_up_line(char: Char) -> Bool { char is ';' | '"' or char.is_unsafe_to_print() }
+
+fn quoted(text: Str) -> Text { json.quote(text).chars.map(char => printable(char)).join("") }
 
 // `json.quote` leaves some characters as they are that would end the line, or reverse the way that
 // the rest of it reads. JSON escapes a character by its UTF-16 units.
