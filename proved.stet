@@ -1,12 +1,15 @@
 // Laws about more than one call. Users can't import this file.
 
 import ./combos { Conflict, Options, Row, UnevenRow }
+import ./src/rules
 
-// Expanding the blocks gives back the rows that were folded, and no others.
+// Expanding the blocks gives back the rows that were folded, once each, and no others.
 pub fn fold_then_expand(rows: [Row<Text, Int>]) -> List<Row<Text, Int>> fails UnevenRow | Conflict {
   claim if succeeds {
     every row: Row<Text, Int> { result.has(row) == rows.has(row) }
   }
+
+  claim if succeeds { rules.has_no_repeats(result) }
 
   combos.expand(combos.fold_rows(rows))
 }
@@ -16,6 +19,8 @@ pub fn fold_tuples_then_expand(tuples: [List<Text>]) -> List<Row<Text>> fails Un
   claim if succeeds {
     every keys: List<Text> { result.has(Row { keys, value: () }) == tuples.has(keys) }
   }
+
+  claim if succeeds { rules.has_no_repeats(result) }
 
   combos.expand(combos.fold(tuples))
 }

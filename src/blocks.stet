@@ -47,9 +47,21 @@ pub fn expand<K: Key + Copy + Owned, V: Equal + Copy + Owned>(
     result.has(row) == any block in blocks { block.has(row.keys) and block.value == row.value }
   }
 
+  claim if rules.never_overlap(blocks) and rules.never_repeat(blocks) {
+    rules.has_no_repeats(result)
+  }
+
   var rows = List<Row<K, V>>()
-  for block in blocks {
-    for keys in block.tuples() { rows.push(Row { keys, value: block.value }) }
+  for at, block in blocks {
+    invariant every row: Row<K, V> {
+      rows.has(row) == any done in blocks[..at] { done.has(row.keys) and done.value == row.value }
+    }
+
+    invariant if rules.never_overlap(blocks) and rules.never_repeat(blocks) {
+      rules.has_no_repeats(rows)
+    }
+
+    rows.append(block.tuples().map(keys => Row { keys, value: block.value }))
   }
 
   rows

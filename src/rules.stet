@@ -27,7 +27,7 @@ pub spec fn never_repeat<K: Key + Copy + Owned, V>(blocks: [Block<K, V>]) -> Boo
   }
 }
 
-spec fn has_no_repeats<T: Equal>(items: [T]) -> Bool {
+pub spec fn has_no_repeats<T: Equal>(items: [T]) -> Bool {
   every j in 0..items.size {
     every i in 0..j { items[i] != items[j] }
   }
