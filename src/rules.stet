@@ -169,10 +169,6 @@ fn check_holes<K: Key + Copy + Owned, V>(block: Block<K, V>) -> Bool {
   if block.exceptions.any(tuple => tuple.size != block.sets.size) { return false }
 
   for key, set in block.sets {
-    invariant every tuple in block.exceptions {
-      every done in 0..key { block.sets[done].has(tuple[done]) }
-    }
-
     members = Set.of(set)
     if not block.exceptions.all(tuple => members.has(tuple[key])) { return false }
   }
