@@ -4,7 +4,9 @@
 - **May the same keys come with two values?** The spec says that blocks never overlap, and that no tuple is lost, and both can't hold then. So such input is refused, and the failure names the two rows. A caller who means both can make the value one more key.
 - **What is "shorter"?** Counting only blocks would hide any two rows in one block with exceptions. So it's taken to be what has to be written: one for each block, one for each member of a set, and one for each key of an exception.
 - **How many is "a few" exceptions?** Three for each block, unless the caller says otherwise.
-- **Should a higher limit on exceptions never give a longer result?** Today it can: the pairs 00 01 02 03 04 10 11 13 14 21 24 30 31 33 34 40 41 42 43 have length 21 with a limit of 1, and 23 with a limit of 2. The spec only asks that exceptions be shorter than going without, and ruling this out would take a search for every lower limit. So rule 5 compares with a limit of 0.
+- **Should a higher limit on exceptions never give a longer result?** Today it can: the pairs 00 01 02 03 04 10 11 13 14 21 24 30 31 33 34 40 41 42 43 have length 21 with a limit of 1, and 23 with a limit of 2. The gap can be wide: the pairs (a, b) with 0 <= b < a < 1000 have length 170,161 by default, 50,022 with a limit of 100, and 203,369 with no limit. The spec only asks that exceptions be shorter than going without, and ruling this out would take a search for every lower limit. So rule 5 compares with a limit of 0. Also trying a few lower limits would narrow the gap, at the cost of some time.
+- **Should a grid with a few gaps always become one block?** It does if it's all that its value has. Beside other tuples of that value it may not, above all with four keys or more: a 4 by 4 by 4 by 4 grid with two gaps, and one stray row, can have length 50 where 30 would do. The spec only asks for the shortest result that's found. Trying one block for each cluster of tuples would find more of these.
+- **Should `describe` escape characters that have no width?** A member with a zero-width space or a byte order mark in it is written as it is, so it looks like the member without one. Escaping them all would also break up emoji and Persian words, which need some of them.
 
 ## Rules that must always hold
 1. My blocks stand for every tuple that I gave, and for no other.

@@ -39,15 +39,15 @@ fn main() {
 | `block.describe(columns)` | Writes a block's keys as a line. It needs one column for each key. |
 | `runs(set, position_of)` | Splits a set into runs of consecutive members, to show ranges your own way. |
 
-Keys and values can be of any type that can be a Map's key. All of a call's keys have one type, so to mix types, use Text or a variant such as `color(Text) | warehouse(Int)`.
+Keys and values can be of any type that can be a Map's key. All of a call's keys have one type, so to mix types, use Text or a variant such as `color(Text) | warehouse(Int)`. Make the variant `Shown`, or `describe` will write `"warehouse(4)"` where you want `4`.
 
 A repeated row counts once. Folding fails with `UnevenRow` if the rows don't all have the same number of keys, and with `Conflict` if two have the same keys and different values.
 
-**Options.** Each fold takes an `Options` as its last argument. `max_exceptions` is the most that one block may have, and is 3 unless you set it. With 0 there are none. No limit gives a longer result than 0 does, but a higher limit can give a longer one than a lower limit. `max_orders` is how many key orders are followed at once. The default, 24, covers every order of four keys, and with more keys the most promising ones are followed. The result is the shortest that was found, and a shorter one may exist.
+**Options.** Each fold takes an `Options` as its last argument. `max_exceptions` is the most that one block may have, and is 3 unless you set it. With 0 there are none. No limit gives a longer result than 0 does, but a higher limit can give a longer one than a lower limit, even several times as long. `max_orders` is how many key orders are followed at once. The default, 24, covers every order of four keys, and with more keys the most promising ones are followed. The result is the shortest that was found, and a shorter one may exist.
 
 **Ranges.** `Column.plain(name)` writes every member out. `Column.listed(name, scale)` takes all of a key's members in order, and `Column.numbered(name, position_of)` takes a function that gives a member's position, such as `combos.whole_number` for digits in a Text. Give each member its own position, or a range will seem to have all those that share one. Both show three or more consecutive members as `first..last`, which includes both ends.
 
-**Speed.** A few hundred rows take about a millisecond, and a million rows of three keys take 1 to 8 seconds. Many keys cost more: 2,000 tangled rows of thirty keys take about 7 seconds, and a lower `max_orders` cuts that. bench/main.stet has these cases.
+**Speed.** A few hundred rows take about a millisecond, and a million rows of three keys take 1 to 15 seconds. Many keys cost more: 2,000 tangled rows of thirty keys take about 7 seconds, and a lower `max_orders` cuts that. bench/main.stet has these cases.
 
 ## What's proved
 **Checked on every fold.** The fold panics if its result breaks one of these rules. The checks are proved to refuse every result that breaks one, and no other.
@@ -60,8 +60,8 @@ A repeated row counts once. Folding fails with `UnevenRow` if the rows don't all
 **Proved outright,** for calls that return:
 - A fold fails only for uneven or conflicting rows, and always does for those. The rows that it names are at fault.
 - `fold_rows`, which the other folds call, never gives a longer result than it would with `max_exceptions: 0` and the same `max_orders`. No other two limits are compared.
-- `expand` and `tuples` list just the tuples that `has` accepts, so expanding a fold's result gives back its rows.
-- `runs` loses and adds no member, and no run skips a position.
+- `expand` and `tuples` list just the tuples that `has` accepts. Expanding a fold's result gives back its rows, once each.
+- `runs` has every member of the set and no other, and no run skips a position.
 - The ranges and single members that `describe` chooses for a set stand for all of its members, and for nothing else on the key's scale. With `Column.numbered`, the second half needs each member to have its own position, as it does with `whole_number`. Writing them out as text is only tested.
 
 The proofs are checked for keys of Text or Int, and for the key and position functions that this project passes.
@@ -70,4 +70,6 @@ The proofs are checked for keys of Text or Int, and for the key and position fun
 - That valid rows get an answer, and not a panic. The tests fold drawn rows with up to 12 keys and five values, fixed ones with up to 140 keys, every 3 by 3 grid of two values and gaps, and a million rows.
 - That the result is as short as the best order's for up to four keys, and that exceptions aren't used when they'd only tie.
 - The order of values and of members, and that a failure names the first row at fault.
-- That `Column.listed` keeps your scale's order, and the text that `describe` writes. Whole lines are read back, with all three kinds of column, quoted members and exceptions.
+- That `runs` lists each member once, in the scale's order, and makes each run as long as it can.
+- That `Column.listed` keeps your scale's order, and the text that `describe` writes. Whole lines are read back, with all three kinds of column, quoted names and members, and exceptions.
+- That a fold's time grows about in step with its rows and with `max_orders`, and hardly depends on which key comes first.

@@ -38,6 +38,7 @@ fn main() {
   time("small", grid([5, 6, 7], 97))
   time("full grid", grid([100, 100, 100], 100))
   time("nearly full grid", grid([100, 100, 100], 99))
+  time("a few gaps in each line", grid([100, 100, 100], 97))
   time("two keys at random", grid([1000, 1000], 50))
   time("three keys at random", grid([100, 100, 100], 10))
   time("four keys at random", grid([21, 21, 21, 21], 50))
