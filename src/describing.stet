@@ -3,7 +3,6 @@
 part of combos
 
 import json
-import unicode
 
 // A run of two is no shorter as a range.
 const shortest_range = 3
@@ -151,10 +150,11 @@ fn Entry.text<K: Shown>(self) -> Text {
 // Quotes a member that could be misread as several, as a range or as none.
 fn spelled<K: Shown>(member: K) -> Text {
   text = "{member}"
-  is_clear = not text.is_empty()
+  chars = text.char_list()
+  is_clear = not chars.is_empty()
     and not text.contains("..")
-    and unicode.trim(text).trim_chars(".") == text
-    and not text.chars.any(char => char is ',' | '(' | ')' or breaks_up_line(char))
+    and not [chars[0], chars[chars.size - 1]].any(end => end == '.' or end.is_space())
+    and not chars.any(char => char is ',' | '(' | ')' or breaks_up_line(char))
   if is_clear { text } else { quoted(text) }
 }
 
