@@ -52,10 +52,9 @@ fn any_key_can_be_first(sizes: [Int], gap_count: Int, max_exceptions: Size) -> B
 // Eight times the rows would take 64 times as long if the work were quadratic. It takes somewhat
 // over eight as it is, since less of them fits in the processor's caches.
 fn time_follows_rows(other_sizes: [Int], gaps_per_member: Int, max_exceptions: Size) -> Bool {
-  [few, many] = [2000, 16_000].map(
-    size => grid([size] + other_sizes, size * gaps_per_member, Options { max_exceptions })
-  ) else panic("there are two sizes")
-
+  options = Options { max_exceptions }
+  few = grid([2000] + other_sizes, 2000 * gaps_per_member, options)
+  many = grid([16_000] + other_sizes, 16_000 * gaps_per_member, options)
   name = "8 times the members by {other_sizes}, with a limit of {max_exceptions}"
   is_within(28.0, name, many, few)
 }
