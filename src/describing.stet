@@ -147,11 +147,12 @@ fn Entry.text<K: Shown>(self) -> Text {
   }
 }
 
-// Quotes a member that could be misread as several, as a range or as none.
+// Quotes a member that could be misread as several, as a range, as a free key or as none.
 fn spelled<K: Shown>(member: K) -> Text {
   text = "{member}"
   chars = text.char_list()
   is_clear = not chars.is_empty()
+    and text != "*"
     and not text.contains("..")
     and not [chars[0], chars[chars.size - 1]].any(end => end == '.' or end.is_space())
     and not chars.any(char => char is ',' | '(' | ')' or breaks_up_line(char))

@@ -43,6 +43,13 @@ test "a member that could be misread is quoted" {
     == `"1..5", "a, b", "", " x", "x.", "a;b", "(", "6\"", "a\nb", 1.5, navy blue`
 }
 
+test "a member that's just a star is quoted, wherever it's written" {
+  members: List<Text> = ["*", "**", "a*"]
+  block = Block<Text> { sets: [members, members], exceptions: [["*", "**"]], value: () }
+  expect block.describe([Column.listed("a", members), Column.plain("*")])
+    == `a "*"..a*; * "*", **, a*; except ("*", **)`
+}
+
 fn itself(number: Int) -> Int? { number }
 
 test "members needn't be text" {
