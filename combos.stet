@@ -8,6 +8,7 @@ part src/blocks, src/describing, src/ranges
 import ./src/input
 import ./src/rules
 import ./src/search
+import ./src/sifting
 
 pub type UnevenRow = input.UnevenRow
 pub type Conflict = input.Conflict

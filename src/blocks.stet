@@ -5,13 +5,36 @@ part of combos
 // A tuple of keys, and the value that goes with it.
 pub data Row<K, V = ()> { keys: List<K>, value: V }
 
-// Stands for every tuple that takes one member from each set, apart from the exceptions. All of
-// those tuples have the block's value.
-pub data Block<K, V = ()> { sets: List<List<K>>, exceptions: List<List<K>> = [], value: V }
+// Stands for every tuple that takes one member from each set, apart from what its exceptions of
+// either kind take out. All of those tuples have the block's value.
+pub data Block<K, V = ()> {
+  sets: List<List<K>>,
+  exceptions: List<List<K>> = [],
+  value: V,
+  wide_exceptions: List<WideException<K>> = [],
+}
+
+// Takes out every combination that matches on all the keys that it names. `named` has an entry for
+// each key, which is the members that it names, or none if the key is free.
+pub data WideException<K> { named: List<List<K>?> }
+
+// Says whether the tuple has one of the named members, for each key that isn't free.
+pub fn WideException.matches<K: Equal>(self, tuple: [K]) -> Bool {
+  tuple.size == @named.size and every key in 0..tuple.size {
+    if @named[key] is some(members) { members.has(tuple[key]) } else { true }
+  }
+}
+
+// Counts the members that it names.
+fn WideException.length(self) -> Int {
+  @named.sum(entry => if entry is some(members) { members.size } else { 0 })
+}
 
 // Says whether the tuple is one of those that the block stands for.
 pub fn Block.has<K: Equal, V>(self, tuple: [K]) -> Bool {
-  is_combination(@sets, tuple) and not @exceptions.any(exception => exception == tuple)
+  is_combination(@sets, tuple)
+    and not @exceptions.any(exception => exception == tuple)
+    and not @wide_exceptions.any(wide => wide.matches(tuple))
 }
 
 // Lists the tuples that the block stands for. The last key changes fastest.
@@ -19,17 +42,22 @@ pub fn Block.tuples<K: Key + Copy + Owned, V>(self) -> List<List<K>> {
   claim every tuple: List<K> { result.has(tuple) == @has(tuple) }
 
   left_out = Set.of(@exceptions)
-  var tuples = combinations(@sets)
+  indexes = List.filled_by(@wide_exceptions.size, i => Int(i))
+  live = indexes.filter(i => @wide_exceptions[i].named.size == @sets.size)
+  var tuples = sifting.kept_tails(@sets, @wide_exceptions, 0, live)
   tuples.retain(tuple => not left_out.has(tuple))
   tuples
 }
 
-// Counts one for the block itself, one for each member of a set, and one for each key of an
-// exception.
+// Counts one for the block itself, one for each member of a set, one for each key of a single
+// exception, and one for each member that a wide exception names.
 pub fn Block.length(self) -> Int {
   claim result == rules.written_size(self)
 
-  1 + @sets.sum(set => set.size) + @exceptions.sum(exception => exception.size)
+  1
+    + @sets.sum(set => set.size)
+    + @exceptions.sum(exception => exception.size)
+    + @wide_exceptions.sum(wide => wide.length())
 }
 
 // Measures how much there is to write. This is what folding tries to make small.

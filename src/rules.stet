@@ -2,7 +2,7 @@
 // it's free to change. Each of its results has to pass these checks, which are proved to refuse
 // just the results that break a rule.
 
-import ../combos { Block, Row }
+import ../combos { Block, Row, WideException }
 
 // The blocks stand for these rows, with their values, and for nothing else.
 pub spec fn stand_for<K: Equal, V: Equal>(blocks: [Block<K, V>], rows: [Row<K, V>]) -> Bool {
@@ -60,7 +60,14 @@ pub spec fn total_size<K, V>(blocks: [Block<K, V>]) -> Int {
 }
 
 pub spec fn written_size<K, V>(block: Block<K, V>) -> Int {
-  1 + block.sets.sum(set => set.size) + block.exceptions.sum(tuple => tuple.size)
+  1
+    + block.sets.sum(set => set.size)
+    + block.exceptions.sum(tuple => tuple.size)
+    + block.wide_exceptions.sum(wide => named_count(wide))
+}
+
+spec fn named_count<K>(wide: WideException<K>) -> Int {
+  wide.named.sum(entry => if entry is some(members) { members.size } else { 0 })
 }
 
 // No block has more exceptions than this.

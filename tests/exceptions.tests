@@ -1,6 +1,6 @@
 import combos { Block, Options, Row }
 import random
-import ./helpers { all_combinations, expect_rules, spelled, tuples }
+import ./helpers { all_combinations, expect_rules, numbers, spelled, tuples }
 
 fn all_but_one() -> List<List<Char>> { tuples("ax ay az bx by bz cx cy") }
 
@@ -22,8 +22,6 @@ test "a tuple with another value is an exception to one block, and has its own" 
   expect spelled(folded) == ["abc*xyz-cz", "c*z"]
   expect folded.map(block => block.value) == [5, 9]
 }
-
-fn numbers(from: Int, count: Size) -> List<Int> { List.filled_by(count, n => from + n) }
 
 test "a block may have as many exceptions as are allowed, and no more" {
   given = all_combinations([numbers(0, 8), numbers(0, 8)])

@@ -1,6 +1,6 @@
 // The rules, written plainly from the spec. They call nothing of the package's.
 
-import combos { Block, Options, Row }
+import combos { Block, Options, Row, WideException }
 
 // Reads tuples such as "ax ay", where each character is a key.
 pub fn tuples(words: Str) -> List<List<Char>> { words.words().map(word => word.char_list()) }
@@ -18,6 +18,16 @@ pub fn all_combinations(sets: [List<Int>]) -> List<List<Int>> {
   first = sets.first() else return [[]]
   rests = all_combinations(sets[1..])
   first.flat_map(member => rests.map(rest => [member] + rest))
+}
+
+pub fn numbers(from: Int, count: Size) -> List<Int> { List.filled_by(count, n => from + n) }
+
+pub fn takes_out(wide: WideException<Int>, keys: [Int]) -> Bool {
+  for key, entry in wide.named {
+    if entry is some(members) and not members.has(keys[key]) { return false }
+  }
+
+  true
 }
 
 pub fn expect_rules(
