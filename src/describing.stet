@@ -28,14 +28,20 @@ pub fn Column.numbered(take name: Text, take position_of: fn(K) -> Int?) -> Colu
 }
 
 // Writes the block's sets and exceptions, but not its value, as in
-// "size S..L; color red, blue; except (M, red)". There has to be a column for each key.
+// "size S..L; color red, blue; shop A, B; except (M, red, A), ((S, L), blue, *)". There has to be a
+// column for each key, and an entry for each in a wide exception.
 pub fn Block.describe<K: Key + Copy + Owned + Shown, V>(self, columns: [Column<K>]) -> Text {
   require columns.size == @sets.size
+  require @wide_exceptions.all(wide => wide.named.size == @sets.size)
 
   var parts = List.filled_by(@sets.size, key => columns[key].describe(@sets[key]))
-  if not @exceptions.is_empty() {
-    tuples = @exceptions.map(tuple => "({tuple.map(member => spelled(member)).join(", ")})")
-    parts.push("except {tuples.join(", ")}")
+  var exceptions = @exceptions.map(tuple => tuple.map(member => spelled(member)))
+  for wide in @wide_exceptions {
+    exceptions.push(List.filled_by(@sets.size, key => columns[key].describe_named(wide.named[key])))
+  }
+
+  if not exceptions.is_empty() {
+    parts.push("except {exceptions.map(keys => "({keys.join(", ")})").join(", ")}")
   }
 
   parts.join("; ")
@@ -46,6 +52,13 @@ fn Column.describe<K: Key + Copy + Owned + Shown>(self, set: [K]) -> Text {
   if @name.is_empty() { return members }
   name = if @name.chars.any(breaks_up_line) { quoted(@name) } else { @name }
   "{name} {members}"
+}
+
+// Writes one key of a wide exception.
+fn Column.describe_named<K: Key + Copy + Owned + Shown>(self, named: List<K>?) -> Text {
+  members = named else return "*"
+  texts = @entries(members).map(entry => entry.text())
+  if texts is [only] { only } else { "({texts.join(", ")})" }
 }
 
 // What's written between two commas.

@@ -1,4 +1,4 @@
-import combos { Block, Column, whole_number }
+import combos { Block, Column, WideException, whole_number }
 
 fn columns() -> List<Column<Text>> {
   [
@@ -17,6 +17,21 @@ test "ordered keys are shown as ranges, and exceptions come last" {
 
   expect block.describe(columns())
     == "size S..L; color red, blue, green; warehouse 1, 2, 5, 9..11; except (S, red, 1), (M, blue, 9)"
+}
+
+test "wide exceptions follow the single ones, with parentheses for more than one member or range" {
+  block = Block<Text> {
+    sets: [["S", "M", "L", "XL"], ["red", "*", "blue"], ["1", "2", "3", "4", "5", "6"]],
+    exceptions: [["S", "red", "1"]],
+    wide_exceptions: [
+      WideException { named: [["M", "L", "XL"], ["*"], none] },
+      WideException { named: [["S", "M"], none, ["5", "1", "3", "4"]] },
+    ],
+    value: (),
+  }
+
+  expect block.describe(columns()).cut_text("; except ").1
+    == `(S, red, 1), (M..XL, "*", *), ((S, M), *, (1, 3..5))`
 }
 
 fn described(take set: List<Text>, take column: Column<Text>) -> Text {

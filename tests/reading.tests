@@ -1,6 +1,6 @@
 // Reads what `describe` writes, as a person who knows the scales would, and expects the same block.
 
-import combos { Block, Column, whole_number }
+import combos { Block, Column, WideException, whole_number }
 import json
 import random { Rng }
 import unicode
@@ -16,15 +16,16 @@ fn column(heading: Heading) -> Column<Text> {
   }
 }
 
-// Splits at each separator that isn't between quotes.
-fn split(text: Str, separator: Str) -> List<Text> {
-  var parts: List<Text> = [""], is_quoted = false, is_escaped = false
+// Splits at each separator that isn't between quotes, or between parentheses if `is_nested`.
+fn split(text: Str, separator: Str, is_nested: Bool = false) -> List<Text> {
+  var parts: List<Text> = [""], is_quoted = false, is_escaped = false, depth = 0
   for char in text.chars {
     edit part = parts[parts.size - 1]
     part.push_char(char)
     if char == '"' and not is_escaped { is_quoted = not is_quoted }
     is_escaped = is_quoted and char == '\\' and not is_escaped
-    if not is_quoted and part.ends_with(separator) {
+    if not is_quoted { depth += Int(char == '(') - Int(char == ')') }
+    if not is_quoted and not (is_nested and depth > 0) and part.ends_with(separator) {
       part.truncate(part.size - separator.size)
       parts.push("")
     }
@@ -36,7 +37,7 @@ fn split(text: Str, separator: Str) -> List<Text> {
 // Spaces around a member can't be seen, so they're dropped.
 fn read_member(written: Str) -> Text {
   text = unicode.trim(written)
-  expect not text.is_empty()
+  expect not text.is_empty() and text != "*"
   if text.starts_with("\"") { json.unquote(text) else panic("bad quotes in {text}") } else { text }
 }
 
@@ -66,13 +67,13 @@ fn after_name(text: Str, name: Str) -> Str {
   text[quoted.size..]
 }
 
-fn read_set(text: Str, heading: Heading) -> List<Text> {
+fn read_set(text: Str, scale: Scale) -> List<Text> {
   var members = List<Text>()
-  for entry in split(after_name(text, heading.name), ",") {
+  for entry in split(text, ",") {
     match split(entry, "..").map(end => read_member(end)) {
       [only] => members.push(only)
       [first, last] => {
-        range = read_range(first, last, heading.scale)
+        range = read_range(first, last, scale)
         expect range.size >= 3
         members.append(range)
       }
@@ -83,9 +84,23 @@ fn read_set(text: Str, heading: Heading) -> List<Text> {
   members
 }
 
-fn read_exceptions(text: Str) -> List<List<Text>> {
-  inside = text.strip_prefix("except (")?.strip_suffix(")") else panic("not exceptions: {text}")
-  split(inside, "), (").map(tuple => split(tuple, ",").map(member => read_member(member)))
+fn in_parentheses(text: Str) -> Str? { text.strip_prefix("(")?.strip_suffix(")") }
+
+// Returns each exception's members for each key, in sorted order, or none for a free key.
+fn read_exceptions(text: Str, headings: [Heading]) -> List<List<List<Text>?>> {
+  list = text.strip_prefix("except ") else panic("not exceptions: {text}")
+  split(list, ", ", is_nested: true).map(exception => {
+    inside = in_parentheses(exception) else panic("not an exception: {exception}")
+    keys = split(inside, ", ", is_nested: true)
+    List.filled_by(keys.size, key => read_named(keys[key], headings[key].scale))
+  })
+}
+
+fn read_named(text: Str, scale: Scale) -> List<Text>? {
+  if text == "*" { return none }
+  inside = in_parentheses(text) else text
+  expect (inside != text) == (split(inside, ",").size > 1)
+  read_set(inside, scale).sorted()
 }
 
 fn expect_to_read_back(block: Block<Text>, headings: [Heading]) {
@@ -94,17 +109,24 @@ fn expect_to_read_back(block: Block<Text>, headings: [Heading]) {
   parts = split(line, "; ")
   expect split(line, ";").size == parts.size
   for key, heading in headings {
-    expect read_set(parts[key], heading).sorted() == block.sets[key].sorted()
+    expect read_set(after_name(parts[key], heading.name), heading.scale).sorted()
+      == block.sets[key].sorted()
   }
 
-  expect parts[headings.size..].flat_map(part => read_exceptions(part)) == block.exceptions
+  singles =
+    block.exceptions.map(tuple => WideException<Text> { named: tuple.map(member => [member]) })
+
+  expect parts[headings.size..].flat_map(part => read_exceptions(part, headings))
+    == (singles + block.wide_exceptions).map(
+      wide => wide.named.map(entry => entry.map(members => members.sorted()))
+    )
 }
 
 const numbers: List<Text> = ["-3", "-2", "-1", "0", "1", "2", "3", "4", "9", "10", "11", "12"]
 
 const awkward: List<Text> = [
   "", " ", "03", "+5", "-0", "1..3", "1.", ".2", "a, b", "a; b", "(x)", "), (", "except", "\"",
-  "\"1\"", "\\", "\\\"", "a\nb", " x", "x ", "navy blue", "é",
+  "\"1\"", "\\", "\\\"", "a\nb", " x", "x ", "navy blue", "é", "*",
 ]
 
 fn most_of(edit rng: Rng, members: [Text]) -> List<Text> {
@@ -133,7 +155,13 @@ test "any block reads back, whatever its names, scales, members and exceptions" 
   }
 
   exceptions = List.filled_by(rng.below(4), _ => sets.map(set => set[rng.below(set.size)]))
-  expect_to_read_back(Block { sets, exceptions, value: () }, headings)
+  wide_exceptions = List.filled_by(rng.below(3), _ => WideException<Text> {
+    named: sets.map(set => {
+      if rng.below(3) == 0 { none } else { most_of(edit rng, set[rng.below(set.size)..]) }
+    }),
+  })
+
+  expect_to_read_back(Block { sets, exceptions, wide_exceptions, value: () }, headings)
 }
 
 test "every set of a listed scale reads back, with quoted ends and a member that's off it" {
