@@ -77,6 +77,10 @@ pub fn fold_rows<K: Key + Copy + Owned, V: Key + Copy + Owned>(
     panic("a block has an exception that it shouldn't")
   }
 
+  if not blocks.all(block => rules.check_wide(block, values)) {
+    panic("a block has a wide exception that it shouldn't")
+  }
+
   if not blocks.all(block => rules.check_members(block)) { panic("a block has an unused member") }
 
   blocks

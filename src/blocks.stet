@@ -37,6 +37,10 @@ pub fn Block.has<K: Equal, V>(self, tuple: [K]) -> Bool {
     and not @wide_exceptions.any(wide => wide.matches(tuple))
 }
 
+internal fn Block.has_exceptions(self) -> Bool {
+  not (@exceptions.is_empty() and @wide_exceptions.is_empty())
+}
+
 // Lists the tuples that the block stands for. The last key changes fastest.
 pub fn Block.tuples<K: Key + Copy + Owned, V>(self) -> List<List<K>> {
   claim every tuple: List<K> { result.has(tuple) == @has(tuple) }
@@ -82,8 +86,15 @@ pub fn expand<K: Key + Copy + Owned, V: Equal + Copy + Owned>(
   blocks.flat_map(block => block.tuples().map(keys => Row { keys, value: block.value }))
 }
 
-fn is_combination<K: Equal>(sets: [List<K>], tuple: [K]) -> Bool {
+internal fn is_combination<K: Equal>(sets: [List<K>], tuple: [K]) -> Bool {
   tuple.size == sets.size and every key in 0..sets.size { sets[key].has(tuple[key]) }
+}
+
+// Returns none if there are too many to count.
+internal fn combination_count<K>(sets: [List<K>]) -> Int? {
+  var count = 1
+  for set in sets { count = try count.checked_mul(set.size) }
+  count
 }
 
 // Lists every way to take one member from each set.

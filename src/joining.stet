@@ -4,7 +4,7 @@
 // taken back by another block. It follows that a join never makes a block without exceptions: the
 // blocks would have been all the combinations of its sets, and so been merged before.
 
-import ../combos { Block }
+import ../combos { Block, combination_count }
 import ./ids { Id, IdBlock }
 
 // How many of its neighbors each block is compared with. Comparing every pair would take quadratic
@@ -203,13 +203,6 @@ fn Piece.length(self) -> Int {
 
 fn Piece.sorted_block(self) -> IdBlock {
   Block { ..@block, exceptions: @block.exceptions.sorted() }
-}
-
-// Returns none if there are too many to count.
-fn combination_count(sets: [List<Id>]) -> Int? {
-  var count = 1
-  for set in sets { count = try count.checked_mul(set.size) }
-  count
 }
 
 // Each member adds a part of its own, so a set's hash can be updated as it grows. A collision does

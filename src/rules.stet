@@ -2,7 +2,8 @@
 // it's free to change. Each of its results has to pass these checks, which are proved to refuse
 // just the results that break a rule.
 
-import ../combos { Block, Row, WideException }
+import ../combos { Block, Row, WideException, is_combination }
+import ./sifting
 
 // The blocks stand for these rows, with their values, and for nothing else.
 pub spec fn stand_for<K: Equal, V: Equal>(blocks: [Block<K, V>], rows: [Row<K, V>]) -> Bool {
@@ -43,11 +44,15 @@ pub spec fn are_fully_merged<K: Equal, V: Equal>(blocks: [Block<K, V>]) -> Bool 
 }
 
 spec fn can_merge<K: Equal, V: Equal>(a: Block<K, V>, b: Block<K, V>, key: Int) -> Bool {
-  a.exceptions.is_empty()
-    and b.exceptions.is_empty()
+  is_plain(a)
+    and is_plain(b)
     and a.value == b.value
     and a.sets.size == b.sets.size
     and every other in 0..a.sets.size { other == key or same_members(a.sets[other], b.sets[other]) }
+}
+
+spec fn is_plain<K, V>(block: Block<K, V>) -> Bool {
+  block.exceptions.is_empty() and block.wide_exceptions.is_empty()
 }
 
 spec fn same_members<K: Equal>(a: [K], b: [K]) -> Bool {
@@ -70,21 +75,64 @@ spec fn named_count<K>(wide: WideException<K>) -> Int {
   wide.named.sum(entry => if entry is some(members) { members.size } else { 0 })
 }
 
-// No block has more exceptions than this.
+// No block has more exceptions than this, of both kinds together.
 pub spec fn keep_limit<K, V>(blocks: [Block<K, V>], max_exceptions: Int) -> Bool {
-  every block in blocks { block.exceptions.size <= max_exceptions }
+  every block in blocks {
+    block.exceptions.size + block.wide_exceptions.size <= max_exceptions
+  }
 }
 
-// Each exception takes away a combination that its block would otherwise have, and that isn't a row
-// with the block's value. One that didn't would still excuse the block from being merged.
+// Each exception takes away a combination that its block would otherwise have, and no row with the
+// block's value. One that didn't would still excuse the block from being merged.
 pub spec fn need_every_exception<K: Equal, V: Equal>(
   blocks: [Block<K, V>],
   rows: [Row<K, V>],
 ) -> Bool {
   every block in blocks {
-    has_distinct_holes(block) and every row in rows {
-      not (row.value == block.value and block.exceptions.has(row.keys))
+    has_distinct_holes(block) and has_proper_wide(block) and every row in rows {
+      not (row.value == block.value and takes_out(block, row.keys))
     }
+  }
+}
+
+spec fn takes_out<K: Equal, V>(block: Block<K, V>, tuple: [K]) -> Bool {
+  block.exceptions.any(exception => exception == tuple) or takes_out_widely(block, tuple)
+}
+
+spec fn takes_out_widely<K: Equal, V>(block: Block<K, V>, tuple: [K]) -> Bool {
+  is_combination(block.sets, tuple) and any wide in block.wide_exceptions { wide.matches(tuple) }
+}
+
+// Each wide exception is truly wide, and no exception of either kind is covered by the others.
+spec fn has_proper_wide<K: Equal, V>(block: Block<K, V>) -> Bool {
+  (every wide in block.wide_exceptions { is_wide(wide, block.sets) })
+    and (every i in 0..block.wide_exceptions.size { takes_out_alone(block, i) })
+    and every tuple in block.exceptions { not takes_out_widely(block, tuple) }
+}
+
+// For each key it's free, or names some but not all of the members, and it has two for some key.
+spec fn is_wide<K: Equal>(wide: WideException<K>, sets: [List<K>]) -> Bool {
+  wide.named.size == sets.size
+    and (every key in 0..sets.size {
+      if wide.named[key] is some(members) { is_part_of(members, sets[key]) }
+    })
+    and any key in 0..sets.size { (wide.named[key] else sets[key]).size >= 2 }
+}
+
+spec fn is_part_of<K: Equal>(members: [K], set: [K]) -> Bool {
+  members.size > 0
+    and has_no_repeats(members)
+    and (every member in members { set.has(member) })
+    and any member in set { not members.has(member) }
+}
+
+spec fn takes_out_alone<K: Equal, V>(block: Block<K, V>, i: Int) -> Bool {
+  any tuple: List<K> {
+    is_combination(block.sets, tuple)
+      and not block.exceptions.has(tuple)
+      and every j in 0..block.wide_exceptions.size {
+        block.wide_exceptions[j].matches(tuple) == (j == i)
+      }
   }
 }
 
@@ -116,7 +164,7 @@ spec fn uses<K: Equal, V>(block: Block<K, V>, key: Int, member: K) -> Bool {
 pub fn check_members<K: Key + Copy + Owned, V>(block: Block<K, V>) -> Bool {
   claim result == uses_its_members(block)
 
-  if block.exceptions.is_empty() {
+  if not block.has_exceptions() {
     proof without_exceptions(block)
     return block.sets.all(set => not set.is_empty())
   }
@@ -136,7 +184,7 @@ pub fn check_members<K: Key + Copy + Owned, V>(block: Block<K, V>) -> Bool {
 }
 
 proof fn without_exceptions<K: Equal + Copy + Owned, V>(block: Block<K, V>) {
-  require block.exceptions.is_empty()
+  require is_plain(block)
   claim uses_its_members(block) == every set in block.sets { not set.is_empty() }
 
   if every set in block.sets { not set.is_empty() } {
@@ -150,7 +198,8 @@ proof fn without_exceptions<K: Equal + Copy + Owned, V>(block: Block<K, V>) {
   }
 }
 
-// Checks that each block's exceptions are within the limit, and are all needed.
+// Checks that each block's exceptions are within the limit, and that its single ones are all
+// needed.
 pub fn check_exceptions<K: Key + Copy + Owned, V: Equal>(
   blocks: [Block<K, V>],
   values: Map<List<K>, V>,
@@ -163,7 +212,7 @@ pub fn check_exceptions<K: Key + Copy + Owned, V: Equal>(
     })
 
   blocks.all(
-    block => block.exceptions.size <= max_exceptions
+    block => block.exceptions.size + block.wide_exceptions.size <= max_exceptions
       and check_holes(block)
       and block.exceptions.all(tuple => values.get(tuple) != block.value)
   )
@@ -182,6 +231,70 @@ fn check_holes<K: Key + Copy + Owned, V>(block: Block<K, V>) -> Bool {
 
   var seen = Set<List<K>>()
   add_all_new(edit seen, block.exceptions)
+}
+
+// Checks a block's wide exceptions. Its single ones have to have passed their own check.
+pub fn check_wide<K: Key + Copy + Owned, V: Equal>(
+  block: Block<K, V>,
+  values: Map<List<K>, V>,
+) -> Bool {
+  if block.wide_exceptions.is_empty() { return true }
+
+  members = block.sets.map(set => Set.of(set))
+  block.wide_exceptions.all(wide => check_shape(wide, members))
+    and check_overlaps(block)
+    and check_own_value(block, members, values)
+}
+
+fn check_shape<K: Key + Copy + Owned>(wide: WideException<K>, members: [Set<K>]) -> Bool {
+  if wide.named.size != members.size { return false }
+
+  var has_two = false
+  for key, entry in wide.named {
+    if entry is some(named) {
+      var seen = Set<K>()
+      if named.is_empty() or not add_all_new(edit seen, named) { return false }
+      if not members[key].has_all(seen) or seen.has_all(members[key]) { return false }
+      if named.size >= 2 { has_two = true }
+    } else if members[key].size >= 2 {
+      has_two = true
+    }
+  }
+
+  has_two
+}
+
+// Checks that each exception, of either kind, takes out something that no other does.
+fn check_overlaps<K: Key + Copy + Owned, V>(block: Block<K, V>) -> Bool {
+  singles = block.exceptions.map(tuple => WideException<K> { named: tuple.map(member => [member]) })
+  all = block.wide_exceptions + singles
+  indexes = List.filled_by(all.size, i => Int(i))
+  needed = sifting.lone_matches(block.sets, all, 0, indexes)
+  indexes.all(i => needed.has(i))
+}
+
+// Checks that the block has each of its combinations that's a row with its value.
+fn check_own_value<K: Key + Copy + Owned, V: Equal>(
+  block: Block<K, V>,
+  members: [Set<K>],
+  values: Map<List<K>, V>,
+) -> Bool {
+  listed = Set.of(block.tuples())
+
+  // Either way is right. A large block may have too many combinations to list, and going through
+  // the rows for each of many small ones would take quadratic time.
+  if combos.combination_count(block.sets) is some(count) and count < values.size / 16 {
+    all = combos.combinations(block.sets)
+    return all.all(tuple => listed.has(tuple) or values.get(tuple) != block.value)
+  }
+
+  values.all(
+    (tuple, value) => value != block.value or not is_among(members, tuple) or listed.has(tuple)
+  )
+}
+
+fn is_among<K: Key>(members: [Set<K>], tuple: [K]) -> Bool {
+  tuple.size == members.size and every key in 0..tuple.size { members[key].has(tuple[key]) }
 }
 
 // Checks that the blocks list each of these tuples once, with its value, and list no other.
@@ -290,14 +403,14 @@ fn check_merged_along<K: Equal, V: Key + Copy + Owned>(
   var seen = Set<(V, List<Int?>)>()
   for at, block in blocks {
     invariant every i in 0..at {
-      if blocks[i].exceptions.is_empty() and key < blocks[i].sets.size {
+      if is_plain(blocks[i]) and key < blocks[i].sets.size {
         seen.has((blocks[i].value, without_label(labels[i], key)))
       }
     }
 
     invariant every entry in seen {
       any i in 0..at {
-        blocks[i].exceptions.is_empty()
+        is_plain(blocks[i])
           and key < blocks[i].sets.size
           and entry == (blocks[i].value, without_label(labels[i], key))
       }
@@ -309,7 +422,7 @@ fn check_merged_along<K: Equal, V: Key + Copy + Owned>(
       }
     }
 
-    if not block.exceptions.is_empty() or key >= block.sets.size { continue }
+    if block.has_exceptions() or key >= block.sets.size { continue }
     others = without_label(labels[at], key)
 
     if not seen.put((block.value, others)) { return false }

@@ -72,3 +72,56 @@ test "a member that exceptions take back is caught, along either key" {
   expect not check_members(square([[1, 2], [2, 2]]))
   expect check_members(square([[1, 2], [2, 1]]))
 }
+
+// A 3 by 3 square, with a wide exception for each pair of lists. An empty list is a free key.
+fn with_wide(named: [List<List<Int>>]) -> Block<Int, Int> {
+  wide_exceptions = named.map(sets => WideException<Int> {
+    named: sets.map(set => if set.is_empty() { none } else { set }),
+  })
+
+  Block { ..block([[1, 2, 3], [1, 2, 3]]), wide_exceptions }
+}
+
+test "a wide exception counts toward the limit, and keeps its block from being merged" {
+  both = Block { ..with_wide([[[1], [1, 2]]]), exceptions: [[3, 3]] }
+  expect check_exceptions([both], Map(), 2) and not check_exceptions([both], Map(), 1)
+  expect check_merged([with_wide([[[1], [1, 2]]]), block([[4], [1, 2, 3]])])
+}
+
+test "a wide exception names some but not all members, once each, and is more than one tuple" {
+  expect check_wide(with_wide([[[1], [1, 2]]]), Map()) and check_wide(with_wide([[[1], []]]), Map())
+
+  improper: List<List<List<Int>>> = [
+    [[1], [2]],
+    [[1], [1, 2, 3]],
+    [[1], [1, 4]],
+    [[1], [2, 2]],
+    [[1, 2]],
+    [[1], [1, 2], []],
+  ]
+  for sets in improper { expect not check_wide(with_wide([sets]), Map()) }
+
+  empty = WideException<Int> { named: [[1, 2], []] }
+  expect not check_wide(Block { ..with_wide([]), wide_exceptions: [empty] }, Map())
+  expect not check_wide(Block { ..with_wide([[[1], []]]), sets: [[1, 2], [1]] }, Map())
+}
+
+test "exceptions may overlap, but one that the others cover is caught" {
+  expect check_wide(with_wide([[[1], [1, 2]], [[1, 2], [1]]]), Map())
+  expect not check_wide(with_wide([[[1], [1, 2]], [[1], [1, 2]]]), Map())
+  expect not check_wide(with_wide([[[1], [1, 2]], [[2], [1, 3]], [[1, 2], [1]]]), Map())
+  expect not check_wide(Block { ..with_wide([[[1], [1, 2]]]), exceptions: [[1, 2]] }, Map())
+}
+
+test "a wide exception may take out another value, but not its block's own, among few rows or many" {
+  var values = Map.of(List.filled_by(each(0, 1000), n => n + 4), n => ([1, n].list(), 0))
+  values[[1, 2]] = 9
+  expect check_wide(with_wide([[[1], []]]), values)
+  values[[1, 2]] = 0
+  expect not check_wide(with_wide([[[1], []]]), values)
+}
+
+test "a member that a wide exception takes back is caught" {
+  expect not check_members(with_wide([[[1], []]]))
+  expect check_members(with_wide([[[1], [1, 2]]]))
+}

@@ -28,6 +28,27 @@ pub fn kept_tails<K: Key + Copy + Owned>(
   tails
 }
 
+// Returns the live exceptions that match some tail from this key on that no other live one does.
+pub fn lone_matches<K: Key + Copy + Owned>(
+  sets: [List<K>],
+  exceptions: [WideException<K>],
+  key: Size,
+  live: [Int],
+) -> Set<Int> {
+  first = live.first() else return Set()
+  if key == sets.size {
+    return if live.all(i => i == first) { Set.of(live) } else { Set() }
+  }
+
+  free = live.filter(i => exceptions[i].named[key] is none)
+  var found = Set<Int>()
+  for naming in Set.of(namings(sets[key], exceptions, key, live)) {
+    found.add_all(lone_matches(sets, exceptions, key + 1, free + naming))
+  }
+
+  found
+}
+
 // For each member of a key's set, lists the live exceptions that name it.
 fn namings<K: Key + Copy + Owned>(
   set: [K],
