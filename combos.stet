@@ -16,12 +16,17 @@ pub type Conflict = input.Conflict
 pub type OrderCount = Size where it >= 1
 
 pub data Options {
-  // The most exceptions that one block may have. With 0, each block is all of its combinations.
+  // The most exceptions that one block may have, of both kinds together. With 0, each block is all
+  // of its combinations.
   max_exceptions: Size = 3,
 
   // How many orders of the keys to follow at once. The default covers every order of four keys.
   // Time and memory grow with it.
   max_orders: OrderCount = 24,
+
+  // Whether an exception may take out many combinations at once. A fold then takes up to about
+  // three times as long.
+  wide_exceptions: Bool = false,
 }
 
 // Folds tuples, which all have to be of one size. A repeated tuple counts once.

@@ -1,7 +1,7 @@
 // Numbers the members of each key, so that the search compares small integers and not the caller's
 // own values.
 
-import ../combos { Block }
+import ../combos { Block, WideException }
 import ./rules
 
 // Stands for one member of one key. Members are numbered in the order in which they first appear.
@@ -31,10 +31,25 @@ pub fn Numbering.decode<K: Key + Copy + Owned, V: Owned>(
 
   sets = List.filled_by(block.sets.size, key => block.sets[key].map(id => @member(key, id)))
   exceptions = block.exceptions.map(ids => List.filled_by(ids.size, key => @member(key, ids[key])))
-  Block { sets, exceptions, value }
+  wide_exceptions = block.wide_exceptions.map(wide => @decode_wide(wide))
+  Block { sets, exceptions, value, wide_exceptions }
+}
+
+fn Numbering.decode_wide<K: Key + Copy + Owned>(self, wide: WideException<Id>) -> WideException<K> {
+  named = List.filled_by(wide.named.size, key => {
+    wide.named[key].map(ids => ids.map(id => @member(key, id)))
+  })
+
+  WideException { named }
 }
 
 fn Numbering.member<K: Key + Copy + Owned>(self, key: Int, id: Id) -> K { @members[key].key_at(id) }
+
+pub fn as_set(take members: List<Id>) -> List<Id> {
+  members.sort()
+  members.dedup()
+  members
+}
 
 // Returns an item's position in the set, and adds it first if it's new.
 pub fn intern<T: Key + Copy + Owned>(edit known: Set<T>, item: read T) -> u32 {

@@ -5,7 +5,7 @@
 // blocks would have been all the combinations of its sets, and so been merged before.
 
 import ../combos { Block, combination_count }
-import ./ids { Id, IdBlock }
+import ./ids { Id, IdBlock, as_set }
 
 // How many of its neighbors each block is compared with. Comparing every pair would take quadratic
 // time, and a pair that's missed only leaves the result longer.
@@ -234,12 +234,6 @@ fn with_ids(set: [Id], added: [Id]) -> List<Id> {
 
   all.extend(set[from..])
   all
-}
-
-fn as_set(take members: List<Id>) -> List<Id> {
-  members.sort()
-  members.dedup()
-  members
 }
 
 fn union_size(a: [Id], b: [Id]) -> Int {

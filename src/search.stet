@@ -5,6 +5,11 @@ import ./ids { Id, IdBlock, Numbering }
 import ./joining { Joiner }
 import ./merging
 import ./rules { total_size }
+import ./widening
+
+// How much work each search for wide exceptions may do, for each key of each tuple. A step is about
+// one look at a cell. This keeps them from taking much longer than the rest of the fold.
+const steps_per_key = 40
 
 // The tuples of each value. They're folded apart from the rest, so no block can mix two values.
 type Groups<K: Key, V> { numbering: Numbering<K>, by_value: List<(V, List<List<Id>>)> }
@@ -61,6 +66,12 @@ fn fold_group(tuples: [List<Id>], options: Options) -> List<IdBlock> {
     joiner = Joiner.new(tuples, options.max_exceptions)
     for at in 0..results.count() { offer(edit shortest, joiner.join(results.blocks(at))) }
     if joiner.join_all(shortest) is some(block) { offer(edit shortest, [block]) }
+    if options.wide_exceptions and results.blocks(0).size > 1 {
+      steps = steps_per_key * tuples.size * tuples[0].size
+      if widening.as_one_block(results.blocks(0), options.max_exceptions, steps) is some(block) {
+        offer(edit shortest, [block])
+      }
+    }
   }
 
   shortest.sort_by(block => block.sets[..])

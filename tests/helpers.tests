@@ -39,10 +39,17 @@ pub fn expect_rules(
   var expanded = List<Row<Int, Int>>()
   for block in folded {
     all = all_combinations(block.sets)
-    kept = all.filter(keys => not block.exceptions.has(keys))
-    expect kept.size > 0 and kept.size + block.exceptions.size == all.size
-    expect block.exceptions.size <= options.max_exceptions
-    expect block.exceptions.all(keys => not given.has(Row { keys, value: block.value }))
+    expect block.exceptions.all(keys => all.has(keys))
+    expect options.wide_exceptions or block.wide_exceptions.is_empty()
+    gaps = block.exceptions.map(keys => Set.of([keys]))
+      + block.wide_exceptions.map(wide => taken_out(wide, block.sets))
+    kept = all.filter(keys => not gaps.any(gap => gap.has(keys)))
+    expect kept.size > 0 and gaps.size <= options.max_exceptions
+    for gap in gaps {
+      expect gap.any(keys => gaps.count(other => other.has(keys)) == 1)
+      expect gap.all(keys => not given.has(Row { keys, value: block.value }))
+    }
+
     for key, set in block.sets { expect Set.of(set) == Set.of(kept.map(keys => keys[key])) }
     expanded.append(kept.map(keys => Row { keys, value: block.value }))
   }
@@ -50,12 +57,26 @@ pub fn expect_rules(
   expect Set.of(expanded) == given
   expect Set.of(expanded.map(row => row.keys)).size == expanded.size
 
-  plain = folded.filter(block => block.exceptions.is_empty())
+  plain = folded.filter(block => block.exceptions.is_empty() and block.wide_exceptions.is_empty())
   for at, a in plain {
     for b in plain[..at] { expect a.value != b.value or differing_keys(a, b) > 1 }
   }
 
   expect_order(rows, folded)
+}
+
+// Expects a wide exception to be well formed, and returns its combinations.
+fn taken_out(wide: WideException<Int>, sets: [List<Int>]) -> Set<List<Int>> {
+  expect wide.named.size == sets.size
+  for key, entry in wide.named {
+    members = entry else continue
+    expect 0 < members.size < sets[key].size
+    expect members == sets[key].filter(member => members.has(member))
+  }
+
+  taken = Set.of(all_combinations(sets).filter(keys => takes_out(wide, keys)))
+  expect taken.size >= 2
+  taken
 }
 
 // Values, and each key's members, come in the order in which they first appear.
