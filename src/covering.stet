@@ -66,3 +66,64 @@ fn grow(grid: Grid, start: Int, keys: [Int], depths: [u32], edit steps: Int) -> 
 
   (patch, cells)
 }
+
+// A simple exception names at most one class for each key. Rule 11 is about up to this many.
+const most_simple = 3
+
+// Returns the shortest block with up to three simple exceptions, if there is one. Growing them one
+// by one can miss it. Members of one class never have to be named apart: the exceptions of
+// whichever is named least would do for them all.
+pub fn cover_simply(grid: Grid, max_exceptions: Size) -> IdBlock? {
+  covers = simple_covers(grid, grid.is_filled, min(max_exceptions, most_simple))
+  covers.map(gaps => grid.block(gaps)).min_by(block => block.length())
+}
+
+// Lists the ways to take out every cell that isn't done, with up to `count` more exceptions.
+fn simple_covers(grid: Grid, is_done: [Bool], count: Int) -> List<List<Patch>> {
+  cell = is_done.find(false) else return [[]]
+  if count == 0 { return [] }
+
+  var covers = List<List<Patch>>()
+  for gap in widest_simple_gaps(grid, cell) {
+    var is_done_now = copy is_done
+    for taken in grid.cells(gap) { is_done_now[taken] = true }
+    for rest in simple_covers(grid, is_done_now, count - 1) { covers.push([gap] + rest) }
+  }
+
+  covers
+}
+
+// Lists the simple exceptions around an empty cell that can't free another key, which would make
+// them shorter. It lists none if there are more than three exceptions could account for: each would
+// be what some of those three make together, and they have only seven such choices.
+fn widest_simple_gaps(grid: Grid, cell: Int) -> List<Patch> {
+  // Each pass trades the fastest key's classes for a new top bit of the index, which says whether
+  // the key is free. In the end, an entry says whether that exception would take out a filled cell.
+  var is_blocked = copy grid.is_filled, bits = List<Int>()
+  for axis in grid.axes {
+    if axis.classes.size == 1 {
+      bits.push(0)
+      continue
+    }
+
+    bits.push(1 << bits.count(bit => bit > 0))
+    own = axis.class_at(cell)
+    is_blocked = is_blocked.chunks(axis.classes.size).map(line => line[own])
+      + is_blocked.chunks(axis.classes.size).map(line => line.has(true))
+  }
+
+  var gaps = List<Patch>()
+  for freed in 0..is_blocked.size {
+    if is_blocked[freed]
+        or bits.any(bit => (freed | bit) != freed and not is_blocked[freed | bit]) {
+      continue
+    }
+
+    if gaps.size == (1 << most_simple) - 1 { return [] }
+    gaps.push(grid.patch((axis, key) => {
+      if (freed & bits[key]) != 0 { axis.all_classes() } else { [axis.class_at(cell)] }
+    }))
+  }
+
+  gaps
+}

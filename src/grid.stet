@@ -56,7 +56,7 @@ pub fn Grid.of(blocks: [IdBlock]) -> Grid? {
   if cell_count > sparsest * grid.is_filled.count(is_filled => is_filled) { none } else { grid }
 }
 
-fn Grid.patch(self, classes_for: fn(Axis, Int) -> List<Int>) -> Patch {
+pub fn Grid.patch(self, classes_for: fn(Axis, Int) -> List<Int>) -> Patch {
   List.filled_by(@axes.size, key => classes_for(@axes[key], key))
 }
 
