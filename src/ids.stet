@@ -51,6 +51,8 @@ pub fn as_set(take members: List<Id>) -> List<Id> {
   members
 }
 
+pub fn has_id(set: [Id], id: Id) -> Bool { set.get(set.partition_point(other => other < id)) == id }
+
 // Returns an item's position in the set, and adds it first if it's new.
 pub fn intern<T: Key + Copy + Owned>(edit known: Set<T>, item: read T) -> u32 {
   if known.position(item) is some(position) { return u32(position) }

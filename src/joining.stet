@@ -5,7 +5,7 @@
 // blocks would have been all the combinations of its sets, and so been merged before.
 
 import ../combos { Block, combination_count }
-import ./ids { Id, IdBlock, as_set }
+import ./ids { Id, IdBlock, as_set, has_id }
 
 // How many of its neighbors each block is compared with. Comparing every pair would take quadratic
 // time, and a pair that's missed only leaves the result longer.
@@ -218,8 +218,6 @@ fn scrambled(n: u64) -> u64 {
   product = n *% 0x9e37_79b9_7f4a_7c15
   product ^ (product >> 29)
 }
-
-fn has_id(set: [Id], id: Id) -> Bool { set.get(set.partition_point(other => other < id)) == id }
 
 // Adds members that the set lacks, which have to be in ascending order too.
 fn with_ids(set: [Id], added: [Id]) -> List<Id> {

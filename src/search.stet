@@ -3,13 +3,13 @@
 import ../combos { Block, Options }
 import ./ids { Id, IdBlock, Numbering }
 import ./joining { Joiner }
-import ./merging
+import ./merging { Results }
 import ./rules { total_size }
 import ./widening
 
-// How much work each search for wide exceptions may do, for each key of each tuple. A step is about
-// one look at a cell. This keeps them from taking much longer than the rest of the fold.
-const steps_per_key = 40
+// How many steps each search for wide exceptions may take, for each key of a tuple or a block that
+// merging has handled. So their time stays in proportion to the rest of the fold's.
+const steps_per_key = 80
 
 // The tuples of each value. They're folded apart from the rest, so no block can mix two values.
 type Groups<K: Key, V> { numbering: Numbering<K>, by_value: List<(V, List<List<Id>>)> }
@@ -59,19 +59,49 @@ fn fold_group(tuples: [List<Id>], options: Options) -> List<IdBlock> {
 
   if tuples is [only] { return [Block { sets: only.map(id => [id]), value: () }] }
 
-  // The best result without exceptions comes first and wins a tie, so they're only used to beat it.
   results = merging.follow_orders(tuples, options.max_orders)
+  var shortest = without_wide(tuples, results, options.max_exceptions)
+  if options.wide_exceptions and options.max_exceptions > 0 {
+    offer(edit shortest, with_wide(tuples, results, options.max_exceptions, shortest))
+  }
+
+  shortest
+}
+
+fn without_wide(tuples: [List<Id>], results: Results, max_exceptions: Size) -> List<IdBlock> {
+  // The best result without exceptions comes first and wins a tie, so they're only used to beat it.
   var shortest = results.blocks(0)
-  if options.max_exceptions > 0 {
-    joiner = Joiner.new(tuples, options.max_exceptions)
+  if max_exceptions > 0 {
+    joiner = Joiner.new(tuples, max_exceptions)
     for at in 0..results.count() { offer(edit shortest, joiner.join(results.blocks(at))) }
     if joiner.join_all(shortest) is some(block) { offer(edit shortest, [block]) }
-    if options.wide_exceptions and results.blocks(0).size > 1 {
-      steps = steps_per_key * tuples.size * tuples[0].size
-      if widening.as_one_block(results.blocks(0), options.max_exceptions, steps) is some(block) {
-        offer(edit shortest, [block])
-      }
-    }
+  }
+
+  shortest.sort_by(block => block.sets[..])
+  shortest
+}
+
+// Tries one block for everything, and joins the blocks of the best result so far and of each order.
+fn with_wide(
+  tuples: [List<Id>],
+  results: Results,
+  max_exceptions: Size,
+  take shortest: List<IdBlock>,
+) -> List<IdBlock> {
+  plain = results.blocks(0)
+  if plain.size < 2 { return shortest }
+
+  allowance = steps_per_key * tuples[0].size * (tuples.size + results.count() * plain.size)
+  var steps = allowance
+  shortest = widening.join(shortest, max_exceptions, edit steps)
+  for at in 0..results.count() {
+    if steps <= 0 { break }
+    offer(edit shortest, widening.join(results.blocks(at), max_exceptions, edit steps))
+  }
+
+  steps = allowance
+  if widening.as_one_block(plain, max_exceptions, edit steps) is some(block) {
+    offer(edit shortest, [block])
   }
 
   shortest.sort_by(block => block.sets[..])

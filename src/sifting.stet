@@ -20,8 +20,10 @@ pub fn kept_tails<K: Key + Copy + Owned>(
   free = live.filter(i => exceptions[i].named[key] is none)
   var tails = List<List<K>>(), known = Map<List<Int>, List<List<K>>>()
   for at, naming in namings(sets[key], exceptions, key, live) {
-    rests =
-      known.get_or_insert_by(naming, () => kept_tails(sets, exceptions, key + 1, free + naming))
+    rests = known.get_or_insert_by(
+      naming,
+      () => kept_tails(sets, exceptions, key + 1, (copy free) + naming),
+    )
     tails.append(rests.map(rest => [sets[key][at]] + rest))
   }
 
@@ -43,7 +45,7 @@ pub fn lone_matches<K: Key + Copy + Owned>(
   free = live.filter(i => exceptions[i].named[key] is none)
   var found = Set<Int>()
   for naming in Set.of(namings(sets[key], exceptions, key, live)) {
-    found.add_all(lone_matches(sets, exceptions, key + 1, free + naming))
+    found.add_all(lone_matches(sets, exceptions, key + 1, (copy free) + naming))
   }
 
   found

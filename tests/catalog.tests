@@ -1,6 +1,7 @@
 // The cases of the ticket on wide exceptions.
 
 import combos { Block, Column, Options, Row, whole_number }
+import random
 
 const sizes: List<Text> = ["XS", "S", "M", "L", "XL", "XXL"]
 const colors: List<Text> = ["red", "green", "blue", "black", "white", "navy", "grey", "pink"]
@@ -54,6 +55,12 @@ test "with the option off, or a limit of 0, they take four" {
   expect combos.fold(with_three_gaps(), Options { ..wide, max_exceptions: 0 }) == folded
 }
 
+test "with a limit of 2, they take several blocks that are still shorter" {
+  folded = combos.fold(with_three_gaps(), Options { ..wide, max_exceptions: 2 })
+  expect folded.all(block => block.exceptions.size + block.wide_exceptions.size <= 2)
+  expect combos.length(folded) < 99
+}
+
 test "a block may have both kinds of exception, and wide ones may overlap" {
   given = catalog_without(
     (size, color, warehouse) => (color == "pink" and (size == "XXL" or warehouse == "7"))
@@ -96,6 +103,40 @@ test "what a wide exception takes out may have another value, for rows and for i
   expect catalog_lines(folded)
     == ["{whole}; except (XXL, pink, *)", "size XXL; color pink; warehouse 1..10"]
   expect combos.fold_items(given, [size_of, color_of, warehouse_of], price_of, wide) == folded
+}
+
+const days: List<Text> = ["Mon", "Tue", "Wed", "Thu", "Fri", "Sat", "Sun"]
+
+fn opening_hours() -> List<List<Text>> {
+  shops: List<Text> = ["A", "B", "C", "D"]
+  usual = grid([days[..5], counted(9, 17), shops]) + grid([["Sat"], counted(9, 12), shops])
+  all = usual.filter(keys => keys[1..] != ["12", "C"]) + grid([["Thu"], counted(18, 20), ["A"]])
+  all.sorted_by(keys => (days.find(keys[0]) else panic("not a day"), keys[1].size))
+}
+
+test "wide exceptions are used where a value needs several blocks" {
+  given = opening_hours()
+  columns: List<Column<Text>> = [
+    Column.listed("day", days),
+    Column.numbered("hour", whole_number),
+    Column.plain("shop"),
+  ]
+
+  folded = combos.fold(given, wide)
+  expect given.size == 193 and combos.length(combos.fold(given)) == 44
+  expect combos.length(folded) == 34
+  expect folded.map(block => block.describe(columns)) == [
+    "day Mon..Sat; hour 9..17; shop A, B, C, D; except (Sat, 13..17, *), (*, 12, C)",
+    "day Thu; hour 18..20; shop A",
+  ]
+}
+
+test "that doesn't depend on the order of the rows or of the keys" {
+  var rng = random.new(each(0..60)), order = [0, 1, 2]
+  rng.shuffle(edit order)
+  var given = opening_hours().map(keys => order.map(key => keys[key]))
+  rng.shuffle(edit given)
+  expect combos.length(combos.fold(given, wide)) <= 34
 }
 
 test "a member that's a star can't be taken for a free key" {

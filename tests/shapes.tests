@@ -1,9 +1,9 @@
 // The claims say nothing about a fold that panics. These show that valid rows get an answer, in
 // shapes that the other tests don't reach.
 
-import combos { Options, Row }
+import combos { Block, Options, Row }
 import random { Rng }
-import ./helpers { all_combinations, expect_rules, tuples }
+import ./helpers { all_combinations, expect_rules, numbers, tuples }
 
 // Folds with several options, and compares each result with the one that has no exceptions.
 fn expect_answers(edit rng: Rng, values: Map<List<Int>, Int>) {
@@ -19,6 +19,19 @@ fn expect_answers(edit rng: Rng, values: Map<List<Int>, Int>) {
     folded = combos.fold_rows(rows, options)
     expect_rules(rows, folded, options)
     expect folded == without or combos.length(folded) < combos.length(without)
+    expect_wide_answer(rows, folded, options)
+  }
+}
+
+// With wide exceptions, each value's blocks are shorter than they were without, or the same.
+fn expect_wide_answer(rows: [Row<Int, Int>], without: [Block<Int, Int>], options: Options) {
+  wide = Options { ..options, wide_exceptions: true }
+  folded = combos.fold_rows(rows, wide)
+  expect_rules(rows, folded, wide)
+  for value in Set.of(rows.map(row => row.value)) {
+    after = folded.filter(block => block.value == value)
+    before = without.filter(block => block.value == value)
+    expect after == before or combos.length(after) < combos.length(before)
   }
 }
 
@@ -57,6 +70,33 @@ fn tangle(edit rng: Rng, key_count: Size, value_count: Int) -> Map<List<Int>, In
   }
 
   values
+}
+
+// Grids that overlap, each with some large gaps, and with one of two values.
+fn notched(edit rng: Rng, key_count: Size) -> Map<List<Int>, Int> {
+  var values = Map<List<Int>, Int>()
+  for _ in 0..1 + rng.below(3) {
+    sets = List.filled_by(key_count, _ => numbers(rng.below(3), 1 + rng.below(4)))
+    value = Int(rng.below(4) == 0)
+    for keys in all_combinations(sets) { values[keys] = value }
+    for _ in 0..rng.below(5) {
+      gap = sets.map(set => if rng.below(3) == 0 {
+        set
+      } else {
+        set.filter(_ => rng.below(2) == 0)
+      })
+
+      for keys in all_combinations(gap) { _ = values.swap_remove(keys) }
+    }
+  }
+
+  values
+}
+
+test "grids with large gaps get an answer" (seed: u64) {
+  var rng = random.new(seed)
+  key_count = 2 + rng.below(4)
+  expect_answers(edit rng, notched(edit rng, key_count))
 }
 
 test "patches of several values get an answer, with up to 12 keys" (seed: u64) {
@@ -98,7 +138,9 @@ test "every way to give a 3 by 3 grid two values and gaps gets an answer" {
     rows = List
       .filled_by(grid.size, at => Row { keys: grid[at], value: choices[at] })
       .filter(row => row.value > 0)
-    expect_rules(rows, combos.fold_rows(rows))
+    folded = combos.fold_rows(rows)
+    expect_rules(rows, folded)
+    expect_wide_answer(rows, folded, Options {})
   }
 }
 

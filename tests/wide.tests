@@ -79,3 +79,30 @@ test "so is every choice of three such gaps in a 2 by 2 by 2 by 2 grid" {
     }
   }
 }
+
+test "each of many grids of one value gets its own wide exceptions, even if they share members" {
+  var rng = random.new(each(0..3)), given = List<List<Int>>()
+  is_shared = each(false, true)
+  for grid in 0..100 {
+    from = grid * 10
+    sets = [numbers(from, 5), numbers(from, 5), numbers(if is_shared { 0 } else { from }, 6)]
+    given.append(all_combinations(sets).filter(keys => {
+      keys[..2] != [from, from] and keys[1..] != [from + 1, sets[2][grid % 6]]
+    }))
+  }
+
+  rng.shuffle(edit given)
+  folded = combos.fold(given, Options { wide_exceptions: true })
+  expect folded.map(block => block.length()) == List.filled(100, 17 + 2 + 2)
+}
+
+test "with a high limit, scattered gaps in one line share an exception" {
+  var rng = random.new(1)
+  grid = all_combinations(List.filled(3, numbers(0, 12))).filter(_ => rng.below(20) > 0)
+  rows = (grid + grid.map(keys => keys.map(key => key + 12))).map(keys => Row { keys, value: 0 })
+
+  options = Options { max_exceptions: 1000, wide_exceptions: true }
+  folded = combos.fold_rows(rows, options)
+  expect folded.map(block => block.wide_exceptions.size > 10) == [true, true]
+  expect_rules(rows, folded, options)
+}
