@@ -46,4 +46,12 @@ fn main() {
   time("many values", grid([100, 100, 100], 100, value_count: 100_000))
   time("thirty keys", wide(2000, 30))
   time("unlimited exceptions", grid([100, 100, 100], 99), Options { max_exceptions: 1 << 56 })
+
+  with_wide = Options { wide_exceptions: true }
+  time("wide, nearly full grid", grid([100, 100, 100], 99), with_wide)
+  time("wide, thirty keys", wide(2000, 30), with_wide)
+  time("wide, unlimited", grid([100, 100, 100], 99), Options {
+    ..with_wide,
+    max_exceptions: 1 << 56,
+  })
 }

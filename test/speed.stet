@@ -5,6 +5,7 @@ import combos { Block, Options }
 import random
 
 const no_limit = 1 << 56
+const unlimited = Options { max_exceptions: no_limit }
 
 data Job { tuples: List<List<Text>>, options: Options }
 
@@ -66,6 +67,29 @@ fn time_follows_orders(sizes: [Int], gap_count: Int, max_exceptions: Size) -> Bo
   is_within(64.0, "32 times the orders of {sizes}, with {gap_count} gaps", many, few)
 }
 
+// Rows of thirty keys that have little in common.
+fn sparse(member_count: Int, options: Options) -> Job {
+  var rng = random.new(1)
+  tuples = List.filled_by(3000, _ => List.filled_by(30, _ => "item {rng.below(member_count)}"))
+  Job { tuples, options }
+}
+
+// Three faces of a cube, whose one exception takes out a hundred times as many tuples as it leaves.
+fn faces() -> Job {
+  rest = List.filled_by(300, n => "item {n}")
+  first: List<Text> = ["first"]
+  all = first + rest
+  tuples = [[first, all, all], [rest, first, all], [rest, rest, first]].flat_map(
+    sets => Block { sets, value: () }.tuples()
+  )
+  Job { tuples, options: Options {} }
+}
+
+fn wide_costs_little(name: Str, job: Job) -> Bool {
+  wide = Job { ..job, options: Options { ..job.options, wide_exceptions: true } }
+  is_within(3.0, "wide exceptions for {name}", wide, job)
+}
+
 fn main() -> u8 {
   verdicts = [
     any_key_can_be_first([1, 1, 1, 300, 300], 900, no_limit),
@@ -78,6 +102,13 @@ fn main() -> u8 {
     time_follows_orders(List.filled(8, 2), 128, 0),
     time_follows_orders(List.filled(9, 2), 450, 3),
     time_follows_orders(List.filled(9, 2), 0, 3),
+    wide_costs_little("a cube", grid([60, 60, 60], 2000, Options {})),
+    wide_costs_little("a cube, with no limit", grid([60, 60, 60], 20_000, unlimited)),
+    wide_costs_little("long lines, with no limit", grid([5000, 40], 40_000, unlimited)),
+    wide_costs_little("ten keys, with no limit", grid(List.filled(10, 3), 20_000, unlimited)),
+    wide_costs_little("three faces of a cube", faces()),
+    wide_costs_little("thirty keys", sparse(2, Options {})),
+    wide_costs_little("thirty keys, with no limit", sparse(100, unlimited)),
   ]
   if verdicts.has(false) { 1 } else { 0 }
 }
