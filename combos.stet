@@ -45,6 +45,7 @@ pub fn fold<K: Key + Copy + Owned>(
   claim if succeeds { rules.never_overlap(result) and rules.never_repeat(result) }
   claim if succeeds { rules.are_fully_merged(result) }
   claim if succeeds { rules.keep_limit(result, options.max_exceptions) }
+  claim if succeeds { options.wide_exceptions or rules.have_none_wide(result) }
   claim if succeeds { rules.need_every_exception(result, as_rows(tuples)) }
   claim if succeeds { rules.need_every_member(result) }
 
@@ -71,6 +72,7 @@ pub fn fold_rows<K: Key + Copy + Owned, V: Key + Copy + Owned>(
   claim if succeeds { rules.never_overlap(result) and rules.never_repeat(result) }
   claim if succeeds { rules.are_fully_merged(result) }
   claim if succeeds { rules.keep_limit(result, options.max_exceptions) }
+  claim if succeeds { options.wide_exceptions or rules.have_none_wide(result) }
   claim if succeeds { rules.need_every_exception(result, rows) }
   claim if succeeds { rules.need_every_member(result) }
 
@@ -82,7 +84,7 @@ pub fn fold_rows<K: Key + Copy + Owned, V: Key + Copy + Owned>(
     panic("a block has an exception that it shouldn't")
   }
 
-  if not blocks.all(block => rules.check_wide(block, values)) {
+  if not rules.check_all_wide(blocks, values, options.wide_exceptions) {
     panic("a block has a wide exception that it shouldn't")
   }
 
@@ -108,6 +110,7 @@ pub fn fold_items<Item, K: Key + Copy + Owned, V: Key + Copy + Owned>(
   claim if succeeds { rules.never_overlap(result) and rules.never_repeat(result) }
   claim if succeeds { rules.are_fully_merged(result) }
   claim if succeeds { rules.keep_limit(result, options.max_exceptions) }
+  claim if succeeds { options.wide_exceptions or rules.have_none_wide(result) }
   claim if succeeds { rules.need_every_exception(result, given) }
   claim if succeeds { rules.need_every_member(result) }
 

@@ -79,7 +79,9 @@ pub fn cover_simply(grid: Grid, max_exceptions: Size) -> IdBlock? {
 }
 
 // Lists the ways to take out every cell that isn't done, with up to `count` more exceptions.
-fn simple_covers(grid: Grid, is_done: [Bool], count: Int) -> List<List<Patch>> {
+fn simple_covers(grid: Grid, is_done: [Bool], count: Size) -> List<List<Patch>> {
+  decreases count
+
   cell = is_done.find(false) else return [[]]
   if count == 0 { return [] }
 
@@ -87,6 +89,8 @@ fn simple_covers(grid: Grid, is_done: [Bool], count: Int) -> List<List<Patch>> {
   for gap in widest_simple_gaps(grid, cell) {
     var is_done_now = copy is_done
     for taken in grid.cells(gap) { is_done_now[taken] = true }
+
+    // allow(deep-input): `count` begins at three or less.
     for rest in simple_covers(grid, is_done_now, count - 1) { covers.push([gap] + rest) }
   }
 

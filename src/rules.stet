@@ -82,6 +82,10 @@ pub spec fn keep_limit<K, V>(blocks: [Block<K, V>], max_exceptions: Int) -> Bool
   }
 }
 
+pub spec fn have_none_wide<K, V>(blocks: [Block<K, V>]) -> Bool {
+  every block in blocks { block.wide_exceptions.is_empty() }
+}
+
 // Each exception takes away a combination that its block would otherwise have, and no row with the
 // block's value. One that didn't would still excuse the block from being merged.
 pub spec fn need_every_exception<K: Equal, V: Equal>(
@@ -105,8 +109,11 @@ spec fn takes_out_widely<K: Equal, V>(block: Block<K, V>, tuple: [K]) -> Bool {
 
 // Each wide exception is truly wide, and no exception of either kind is covered by the others.
 spec fn has_proper_wide<K: Equal, V>(block: Block<K, V>) -> Bool {
-  (every wide in block.wide_exceptions { is_wide(wide, block.sets) })
-    and (every i in 0..block.wide_exceptions.size { takes_out_alone(block, i) })
+  (every wide in block.wide_exceptions { is_wide(wide, block.sets) }) and are_all_needed(block)
+}
+
+spec fn are_all_needed<K: Equal, V>(block: Block<K, V>) -> Bool {
+  (every i in 0..block.wide_exceptions.size { takes_out_alone(block, i) })
     and every tuple in block.exceptions { not takes_out_widely(block, tuple) }
 }
 
@@ -127,13 +134,15 @@ spec fn is_part_of<K: Equal>(members: [K], set: [K]) -> Bool {
 }
 
 spec fn takes_out_alone<K: Equal, V>(block: Block<K, V>, i: Int) -> Bool {
-  any tuple: List<K> {
-    is_combination(block.sets, tuple)
-      and not block.exceptions.has(tuple)
-      and every j in 0..block.wide_exceptions.size {
-        block.wide_exceptions[j].matches(tuple) == (j == i)
-      }
-  }
+  any tuple: List<K> { is_taken_out_only_by(block, i, tuple) }
+}
+
+spec fn is_taken_out_only_by<K: Equal, V>(block: Block<K, V>, i: Int, tuple: List<K>) -> Bool {
+  is_combination(block.sets, tuple)
+    and not block.exceptions.has(tuple)
+    and every j in 0..block.wide_exceptions.size {
+      block.wide_exceptions[j].matches(tuple) == (j == i)
+    }
 }
 
 spec fn has_distinct_holes<K: Equal, V>(block: Block<K, V>) -> Bool {
@@ -233,53 +242,150 @@ fn check_holes<K: Key + Copy + Owned, V>(block: Block<K, V>) -> Bool {
   add_all_new(edit seen, block.exceptions)
 }
 
-// Checks a block's wide exceptions. Its single ones have to have passed their own check.
-pub fn check_wide<K: Key + Copy + Owned, V: Equal>(
+// Checks the blocks' wide exceptions. Their single ones have to have passed their own check.
+pub fn check_all_wide<K: Key + Copy + Owned, V: Equal>(
+  blocks: [Block<K, V>],
+  values: Map<List<K>, V>,
+  are_allowed: Bool,
+) -> Bool {
+  proved require every block in blocks { has_distinct_holes(block) }
+  claim result
+    == ((are_allowed or have_none_wide(blocks))
+      and every block in blocks { has_proper_wide(block) and spares_own_value(block, values) })
+
+  blocks.all(
+    block => block.wide_exceptions.is_empty() or (are_allowed and check_wide(block, values))
+  )
+}
+
+fn check_wide<K: Key + Copy + Owned, V: Equal>(
   block: Block<K, V>,
   values: Map<List<K>, V>,
 ) -> Bool {
-  if block.wide_exceptions.is_empty() { return true }
+  proved require has_distinct_holes(block)
+  claim result == (has_proper_wide(block) and spares_own_value(block, values))
 
   members = block.sets.map(set => Set.of(set))
-  block.wide_exceptions.all(wide => check_shape(wide, members))
+  block.wide_exceptions.all(wide => check_shape(wide, block.sets, members))
     and check_overlaps(block)
     and check_own_value(block, members, values)
 }
 
-fn check_shape<K: Key + Copy + Owned>(wide: WideException<K>, members: [Set<K>]) -> Bool {
-  if wide.named.size != members.size { return false }
+spec fn spares_own_value<K: Key, V: Equal>(block: Block<K, V>, values: Map<List<K>, V>) -> Bool {
+  every tuple, value in values { value != block.value or not takes_out_widely(block, tuple) }
+}
 
-  var has_two = false
+// `members` has each of the sets again, to look things up in.
+spec fn are_members_of<K: Key>(members: [Set<K>], sets: [List<K>]) -> Bool {
+  members.size == sets.size and every key in 0..sets.size {
+    every member: K { members[key].has(member) == sets[key].has(member) }
+  }
+}
+
+fn check_shape<K: Key + Copy + Owned>(
+  wide: WideException<K>,
+  sets: [List<K>],
+  members: [Set<K>],
+) -> Bool {
+  proved require are_members_of(members, sets)
+  claim result == is_wide(wide, sets)
+
+  if wide.named.size != sets.size { return false }
   for key, entry in wide.named {
-    if entry is some(named) {
-      var seen = Set<K>()
-      if named.is_empty() or not add_all_new(edit seen, named) { return false }
-      if not members[key].has_all(seen) or seen.has_all(members[key]) { return false }
-      if named.size >= 2 { has_two = true }
-    } else if members[key].size >= 2 {
-      has_two = true
+    invariant every done in 0..key {
+      if wide.named[done] is some(named) { is_part_of(named, sets[done]) }
     }
+
+    named = entry else continue
+    var seen = Set<K>()
+    if named.is_empty() or not add_all_new(edit seen, named) { return false }
+    if not named.all(member => members[key].has(member)) { return false }
+    if sets[key].all(member => seen.has(member)) { return false }
   }
 
-  has_two
+  any key in 0..sets.size { (wide.named[key] else sets[key]).size >= 2 }
 }
 
 // Checks that each exception, of either kind, takes out something that no other does.
 fn check_overlaps<K: Key + Copy + Owned, V>(block: Block<K, V>) -> Bool {
-  singles = block.exceptions.map(tuple => WideException<K> { named: tuple.map(member => [member]) })
-  all = block.wide_exceptions + singles
+  proved require has_distinct_holes(block)
+  proved require every wide in block.wide_exceptions { wide.named.size == block.sets.size }
+  claim result == are_all_needed(block)
+
+  all = as_all_wide(block)
   indexes = List.filled_by(all.size, i => Int(i))
   needed = sifting.lone_matches(block.sets, all, 0, indexes)
+  spec count = block.wide_exceptions.size
+  prove every j in 0..all.size { indexes[j] == j and indexes.has(j) }
+  prove every tuple in block.exceptions {
+    any j in indexes { j >= count and sifting.matches_tail(all, j, 0, tuple) }
+  } by {
+    if block.exceptions.find(tuple) is some(at) {
+      prove indexes.has(count + at) and sifting.matches_tail(all, count + at, 0, tuple)
+    }
+  }
+
+  prove every i in 0..count {
+    every tuple: List<K> {
+      sifting.is_lone_match(block.sets, all, 0, indexes, i, tuple)
+        == is_taken_out_only_by(block, i, tuple)
+    }
+  }
+
+  prove every i in 0..count { needed.has(i) == takes_out_alone(block, i) }
+  prove every at in 0..block.exceptions.size {
+    needed.has(count + at) == not takes_out_widely(block, block.exceptions[at])
+  } by {
+    prove every tuple: List<K> {
+      sifting.is_lone_match(block.sets, all, 0, indexes, count + at, tuple)
+        == (tuple == block.exceptions[at] and not takes_out_widely(block, tuple))
+    }
+  }
+
+  prove every at in 0..block.exceptions.size { indexes.has(count + at) }
   indexes.all(i => needed.has(i))
 }
 
-// Checks that the block has each of its combinations that's a row with its value.
+// Lists a block's wide exceptions, and then its single ones in the same form.
+fn as_all_wide<K: Equal + Copy + Owned, V>(block: Block<K, V>) -> List<WideException<K>> {
+  spec count = block.wide_exceptions.size
+  claim result.size == count + block.exceptions.size
+  claim every i in 0..result.size {
+    result[i].named.size
+      == if i < count {
+        block.wide_exceptions[i].named.size
+      } else {
+        block.exceptions[i - count].size
+      }
+  }
+
+  claim every i in 0..count {
+    every tuple: List<K> {
+      sifting.matches_tail(result, i, 0, tuple) == block.wide_exceptions[i].matches(tuple)
+    }
+  }
+
+  claim every at in 0..block.exceptions.size {
+    every tuple: List<K> {
+      sifting.matches_tail(result, count + at, 0, tuple) == (tuple == block.exceptions[at])
+    }
+  }
+
+  block.wide_exceptions
+    + block.exceptions.map(tuple => WideException<K> { named: tuple.map(member => [member]) })
+}
+
+// Checks that the wide exceptions leave each of the block's combinations that has its value.
 fn check_own_value<K: Key + Copy + Owned, V: Equal>(
   block: Block<K, V>,
   members: [Set<K>],
   values: Map<List<K>, V>,
 ) -> Bool {
-  listed = Set.of(block.tuples())
+  proved require are_members_of(members, block.sets)
+  claim result == spares_own_value(block, values)
+
+  wide_only = Block { sets: block.sets, wide_exceptions: block.wide_exceptions, value: () }
+  listed = Set.of(wide_only.tuples())
 
   // Either way is right. A large block may have too many combinations to list, and going through
   // the rows for each of many small ones would take quadratic time.

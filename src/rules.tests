@@ -88,6 +88,11 @@ test "a wide exception counts toward the limit, and keeps its block from being m
   expect check_merged([with_wide([[[1], [1, 2]]]), block([[4], [1, 2, 3]])])
 }
 
+test "a wide exception is caught if none are allowed" {
+  blocks = [with_wide([[[1], [1, 2]]])]
+  expect check_all_wide(blocks, Map(), true) and not check_all_wide(blocks, Map(), false)
+}
+
 test "a wide exception names some but not all members, once each, and is more than one tuple" {
   expect check_wide(with_wide([[[1], [1, 2]]]), Map()) and check_wide(with_wide([[[1], []]]), Map())
 
