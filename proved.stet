@@ -1,6 +1,6 @@
 // Laws about more than one call. Users can't import this file.
 
-import ./combos { Conflict, Options, Row, UnevenRow }
+import ./combos { Block, Conflict, Options, Row, UnevenRow }
 import ./src/rules
 
 // Expanding the blocks gives back the rows that were folded, once each, and no others.
@@ -50,4 +50,17 @@ pub fn lengths_with_and_without(rows: [Row<Text, Int>], options: Options) -> (In
 
   without = Options { ..options, max_exceptions: 0 }
   (combos.length(combos.fold_rows(rows, options)), combos.length(combos.fold_rows(rows, without)))
+}
+
+// With wide exceptions, each value's blocks are shorter than they are without, or exactly the same.
+pub fn blocks_with_and_without_wide(
+  rows: [Row<Text, Int>],
+  options: Options,
+) -> (List<Block<Text, Int>>, List<Block<Text, Int>>) fails UnevenRow | Conflict {
+  claim if succeeds { rules.is_each_shorter_or_same(result.0, result.1) }
+
+  (
+    combos.fold_rows(rows, Options { ..options, wide_exceptions: true }),
+    combos.fold_rows(rows, Options { ..options, wide_exceptions: false }),
+  )
 }

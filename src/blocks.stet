@@ -83,7 +83,20 @@ pub fn expand<K: Key + Copy + Owned, V: Equal + Copy + Owned>(
     rules.has_no_repeats(result)
   }
 
-  blocks.flat_map(block => block.tuples().map(keys => Row { keys, value: block.value }))
+  var rows = List<Row<K, V>>()
+  for at, block in blocks {
+    invariant every row: Row<K, V> {
+      rows.has(row) == any done in blocks[..at] { done.has(row.keys) and done.value == row.value }
+    }
+
+    invariant if rules.never_overlap(blocks) and rules.never_repeat(blocks) {
+      rules.has_no_repeats(rows)
+    }
+
+    rows.append(block.tuples().map(keys => Row { keys, value: block.value }))
+  }
+
+  rows
 }
 
 internal fn is_combination<K: Equal>(sets: [List<K>], tuple: [K]) -> Bool {

@@ -75,6 +75,22 @@ spec fn named_count<K>(wide: WideException<K>) -> Int {
   wide.named.sum(entry => if entry is some(members) { members.size } else { 0 })
 }
 
+// For each value, its blocks in `a` are shorter than those in `b`, or exactly the same.
+pub spec fn is_each_shorter_or_same<K: Equal + Copy, V: Equal + Copy>(
+  a: [Block<K, V>],
+  b: [Block<K, V>],
+) -> Bool {
+  every value: V { is_shorter_or_same(of_value(a, value), of_value(b, value)) }
+}
+
+pub spec fn is_shorter_or_same<K: Equal, V: Equal>(a: [Block<K, V>], b: [Block<K, V>]) -> Bool {
+  total_size(a) < total_size(b) or a == b
+}
+
+pub spec fn of_value<K: Copy, V: Equal + Copy>(blocks: [Block<K, V>], value: V) -> [Block<K, V>] {
+  blocks.filter(block => block.value == value)
+}
+
 // No block has more exceptions than this, of both kinds together.
 pub spec fn keep_limit<K, V>(blocks: [Block<K, V>], max_exceptions: Int) -> Bool {
   every block in blocks {

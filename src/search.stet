@@ -4,7 +4,7 @@ import ../combos { Block, Options }
 import ./ids { Id, IdBlock, Numbering }
 import ./joining { Joiner }
 import ./merging { Results }
-import ./rules { total_size }
+import ./rules { is_each_shorter_or_same, is_shorter_or_same, of_value, total_size }
 import ./widening
 
 // How many steps each search for wide exceptions may take, for each key of a tuple or a block that
@@ -24,6 +24,8 @@ pub fn find_blocks<K: Key + Copy + Owned, V: Key + Copy + Owned>(
     total_size(result) == plain_size(values, options.max_orders)
   }
 
+  claim beats_narrow(result, Groups.of(values), Groups.of(values).by_value.size, options)
+
   groups = Groups.of(values)
   var found = List<Block<K, V>>()
   for at, group in groups.by_value {
@@ -31,12 +33,53 @@ pub fn find_blocks<K: Key + Copy + Owned, V: Key + Copy + Owned>(
 
     invariant total_size(found) <= plain
     invariant if options.max_exceptions == 0 { total_size(found) == plain }
+    invariant beats_narrow(found, groups, at, options)
 
     (value, tuples) = group
-    found.append(fold_group(tuples, options).map(block => groups.numbering.decode(block, value)))
+    blocks = groups.fold(value, tuples, options)
+    prove beats_narrow(found + blocks, groups, at + 1, options) by {
+      if narrow_result(groups, at, options.max_orders, options.max_exceptions) is some(before)
+          and groups.fold_narrowly(value, tuples, options.max_orders, options.max_exceptions)
+            is some(narrow) {
+        stays_shorter(found, before, blocks, narrow, value)
+      }
+    }
+
+    found.append(blocks)
   }
 
   found
+}
+
+fn Groups.fold<K: Key + Copy + Owned, V: Key + Copy + Owned>(
+  self,
+  value: V,
+  tuples: [List<Id>],
+  options: Options,
+) -> List<Block<K, V>> {
+  spec plain = plain_group_size(tuples, options.max_orders)
+  spec narrow = @fold_narrowly(value, tuples, options.max_orders, options.max_exceptions)
+
+  claim total_size(result) <= plain
+  claim if options.max_exceptions == 0 { total_size(result) == plain }
+  claim all_have(result, value)
+  claim options.wide_exceptions or narrow == result
+  claim if narrow is some(blocks) {
+    all_have(blocks, value) and is_shorter_or_same(result, blocks)
+  }
+
+  @decode(value, fold_group(tuples, options))
+}
+
+fn Groups.decode<K: Key + Copy + Owned, V: Key + Copy + Owned>(
+  self,
+  value: V,
+  blocks: [IdBlock],
+) -> List<Block<K, V>> {
+  claim total_size(result) == total_size(blocks)
+  claim all_have(result, value)
+
+  blocks.map(block => @numbering.decode(block, value))
 }
 
 fn Groups.of<K: Key + Copy + Owned, V: Key + Copy + Owned>(
@@ -56,6 +99,10 @@ fn fold_group(tuples: [List<Id>], options: Options) -> List<IdBlock> {
   claim if options.max_exceptions == 0 {
     total_size(result) == plain_group_size(tuples, options.max_orders)
   }
+
+  claim is_shorter_or_same(result, narrow_group(tuples, options.max_orders, options.max_exceptions))
+  claim options.wide_exceptions
+    or result == narrow_group(tuples, options.max_orders, options.max_exceptions)
 
   if tuples is [only] { return [Block { sets: only.map(id => [id]), value: () }] }
 
@@ -109,7 +156,7 @@ fn with_wide(
 }
 
 fn offer(edit shortest: List<IdBlock>, take blocks: List<IdBlock>) {
-  claim total_size(shortest) <= total_size(old shortest)
+  claim is_shorter_or_same(shortest, old shortest)
 
   if combos.length(blocks) < combos.length(shortest) { shortest = blocks }
 }
@@ -131,4 +178,81 @@ spec fn plain_group_size(tuples: [List<Id>], max_orders: Size) -> Int {
 // having to show that each returns.
 fn plain_blocks(tuples: [List<Id>], max_orders: Size) -> List<IdBlock>? {
   merging.follow_orders(tuples, max_orders).blocks(0)
+}
+
+// Without wide exceptions, the blocks of the first `count` values are the narrow result. With them,
+// each value's are shorter than its blocks there, or the same.
+spec fn beats_narrow<K: Key + Copy + Owned, V: Key + Copy + Owned>(
+  blocks: [Block<K, V>],
+  groups: Groups<K, V>,
+  count: Int,
+  options: Options,
+) -> Bool {
+  match narrow_result(groups, count, options.max_orders, options.max_exceptions) {
+    some(narrow) =>
+      (options.wide_exceptions or blocks == narrow) and is_each_shorter_or_same(blocks, narrow)
+    none => options.wide_exceptions
+  }
+}
+
+// This is none only if a call doesn't return.
+spec fn narrow_result<K: Key + Copy + Owned, V: Key + Copy + Owned>(
+  groups: Groups<K, V>,
+  count: Int,
+  max_orders: Size,
+  max_exceptions: Size,
+) -> List<Block<K, V>>? {
+  if count <= 0 or count > groups.by_value.size { return [] }
+  before = try narrow_result(groups, count - 1, max_orders, max_exceptions)
+  (value, tuples) = groups.by_value[count - 1]
+  before + try groups.fold_narrowly(value, tuples, max_orders, max_exceptions)
+}
+
+// Only claims call these two. The first one's result is optional as `plain_blocks`'s is.
+fn Groups.fold_narrowly<K: Key + Copy + Owned, V: Key + Copy + Owned>(
+  self,
+  value: V,
+  tuples: [List<Id>],
+  max_orders: Size,
+  max_exceptions: Size,
+) -> List<Block<K, V>>? {
+  claim if result is some(blocks) {
+    total_size(blocks) == total_size(narrow_group(tuples, max_orders, max_exceptions))
+  }
+
+  @decode(value, narrow_group(tuples, max_orders, max_exceptions))
+}
+
+fn narrow_group(tuples: [List<Id>], max_orders: Size, max_exceptions: Size) -> List<IdBlock> {
+  if tuples is [only] { return [Block { sets: only.map(id => [id]), value: () }] }
+  without_wide(tuples, merging.follow_orders(tuples, max_orders), max_exceptions)
+}
+
+spec fn all_have<K, V: Equal>(blocks: [Block<K, V>], value: V) -> Bool {
+  every block in blocks { block.value == value }
+}
+
+// Adding blocks of one value to two results keeps each value's shorter or the same.
+proof fn stays_shorter<K: Equal + Copy + Owned, V: Equal + Copy + Owned>(
+  a: [Block<K, V>],
+  b: [Block<K, V>],
+  more_a: [Block<K, V>],
+  more_b: [Block<K, V>],
+  added: V,
+) {
+  require is_each_shorter_or_same(a, b), is_shorter_or_same(more_a, more_b)
+  require all_have(more_a, added), all_have(more_b, added)
+  claim is_each_shorter_or_same(a + more_a, b + more_b)
+
+  prove every value: V {
+    is_shorter_or_same(of_value(a + more_a, value), of_value(b + more_b, value))
+  } by {
+    if value == added {
+      prove of_value(a + more_a, value) == of_value(a, value) + more_a
+      prove of_value(b + more_b, value) == of_value(b, value) + more_b
+    } else {
+      prove of_value(a + more_a, value) == of_value(a, value)
+      prove of_value(b + more_b, value) == of_value(b, value)
+    }
+  }
 }
