@@ -9,7 +9,7 @@ import ./widening
 
 // How many steps each search for wide exceptions may take, for each key of a tuple or a block that
 // merging has handled. So their time stays in proportion to the rest of the fold's.
-const steps_per_key = 80
+const steps_per_key = 64
 
 // The tuples of each value. They're folded apart from the rest, so no block can mix two values.
 type Groups<K: Key, V> { numbering: Numbering<K>, by_value: List<(V, List<List<Id>>)> }

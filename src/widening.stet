@@ -33,10 +33,14 @@ pub fn as_one_block(blocks: [IdBlock], max_exceptions: Size, edit steps: Int) ->
   found.filter_map(block => block).min_by(block => block.length())
 }
 
-// Joins blocks wherever that's shorter, beginning with the longest. They have to stand for all of
-// their value's tuples.
+// Joins blocks wherever that's shorter, beginning with the largest. They have to stand for all of
+// their value's tuples, and have no wide exceptions yet.
 pub fn join(take blocks: List<IdBlock>, max_exceptions: Size, edit steps: Int) -> List<IdBlock> {
-  blocks.sort_by_int(block => -block.length())
+  blocks.sort_by_int(block => {
+    -(combos.combination_count(block.sets)
+      else panic("a block's combinations have all been listed"))
+  })
+
   steps -= lookup_steps * combos.length(blocks)
   var pool = Pool.new(blocks, max_exceptions)
   for slot in 0..pool.blocks.size {

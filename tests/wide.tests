@@ -106,3 +106,10 @@ test "with a high limit, scattered gaps in one line share an exception" {
   expect folded.map(block => block.wide_exceptions.size > 10) == [true, true]
   expect_rules(rows, folded, options)
 }
+
+test "a grid gets its wide exceptions beside many longer blocks that can't be joined" {
+  var rng = random.new(1)
+  grid = all_combinations(List.filled(3, numbers(0, 8))).filter(keys => keys[..2] != [0, 0])
+  lines = all_combinations([numbers(10, 100), [0], numbers(10, 100)]).filter(_ => rng.below(2) == 0)
+  expect combos.fold(grid + lines, Options { wide_exceptions: true })[0].length() == 25 + 2
+}
