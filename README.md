@@ -33,8 +33,8 @@ fn main() {
 | `fold_rows(rows)` | Folds `Row { keys, value }`s. Only those with the same value share a block. |
 | `fold_items(items, [size_of, color_of], item => item.price)` | Folds your own items, by named key functions and a value. |
 | `expand(blocks)` | Returns the rows that the blocks stand for. |
-| `length(blocks)` | Counts one for each block, each member of a set and each key of an exception. Folding makes this small. |
-| `block.sets`, `.exceptions`, `.value` | A block's parts. |
+| `length(blocks)` | Counts one for each block, each member of a set, each key of a single exception and each member that a wide exception names. Folding makes this small. |
+| `block.sets`, `.exceptions`, `.wide_exceptions`, `.value` | A block's parts. |
 | `block.has(tuple)`, `block.tuples()` | Tests for one of a block's tuples, or lists them all. |
 | `block.describe(columns)` | Writes a block's keys as a line. It needs one column for each key. |
 | `runs(set, position_of)` | Splits a set into runs of consecutive members, to show ranges your own way. |
@@ -45,21 +45,57 @@ A repeated row counts once. Folding fails with `UnevenRow` if the rows don't all
 
 **Options.** Each fold takes an `Options` as its last argument. `max_exceptions` is the most that one block may have, and is 3 unless you set it. With 0 there are none. No limit gives a longer result than 0 does, but a higher limit can give a longer one than a lower limit, even several times as long. `max_orders` is how many key orders are followed at once. The default, 24, covers every order of four keys, and with more keys the most promising ones are followed. The result is the shortest that was found, and a shorter one may exist.
 
+**Wide exceptions.** With `wide_exceptions: true`, which is off by default, one exception can take out many combinations. Here pink isn't made in L, and warehouses 1 to 3 have no blue in S or M:
+
+```stet
+import local/combos { Block, Column, Options, WideException }
+
+fn main() {
+  sizes: List<Text> = ["S", "M", "L"]
+  catalog = Block<Text> {
+    sets: [sizes, ["red", "blue", "pink"], ["1", "2", "3", "4", "5"]],
+    wide_exceptions: [
+      WideException { named: [["L"], ["pink"], none] },
+      WideException { named: [["S", "M"], ["blue"], ["1", "2", "3"]] },
+    ],
+    value: (),
+  }
+
+  columns: List<Column<Text>> = [
+    Column.listed("size", sizes),
+    Column.plain("color"),
+    Column.numbered("warehouse", combos.whole_number),
+  ]
+
+  for block in combos.fold(catalog.tuples(), Options { wide_exceptions: true }) {
+    Console.print(block.describe(columns))
+  }
+}
+```
+
+    size S..L; color red, blue, pink; warehouse 1..5; except ((S, M), blue, 1..3), (L, pink, *)
+
+`named` has an entry for each key: some but not all of the block's members, in the block's order, or `none` if the key is free, which is written as `*`. A member that is just `*` is always in quotes. An exception of one tuple stays in `exceptions`. Both kinds count toward `max_exceptions`, and they may overlap. If you turn the option on, code that reads a block's `sets` and `exceptions` itself has to read `wide_exceptions` too.
+
+Each value's blocks are then shorter than with the option off, or exactly the same. If one block within the limit could hold all of a value's tuples, with one exception of any shape or up to three that each name at most one member for a key, the result is no longer than that block. Otherwise it's the shortest that's found in a time that's in proportion to the rest of the fold.
+
 **Ranges.** `Column.plain(name)` writes every member out. `Column.listed(name, scale)` takes all of a key's members in order, and `Column.numbered(name, position_of)` takes a function that gives a member's position, such as `combos.whole_number` for digits in a Text. Give each member its own position, or a range will seem to have all those that share one. Both show three or more consecutive members as `first..last`, which includes both ends.
 
-**Speed.** A few hundred rows take about a millisecond, and a million rows of three keys take 1 to 15 seconds. Many keys cost more: 2,000 tangled rows of thirty keys take about 7 seconds, and a lower `max_orders` cuts that. bench/main.stet has these cases.
+**Speed.** A few hundred rows take about a millisecond, and a million rows of three keys take 1 to 15 seconds. Many keys cost more: 2,000 tangled rows of thirty keys take about 7 seconds, and a lower `max_orders` cuts that. Wide exceptions make a fold take up to about three times as long, and usually under twice. bench/main.stet has these cases.
 
 ## What's proved
 **Checked on every fold.** The fold panics if its result breaks one of these rules. The checks are proved to refuse every result that breaks one, and no other.
 - The blocks stand for exactly the distinct rows that you gave, each with its own value.
 - No tuple is in two blocks, or twice in one.
 - No two blocks without exceptions share a value and differ along just one key.
-- No block has more exceptions than the limit. Each is one of its block's combinations, is listed once, and isn't a row with the block's own value.
+- No block has more exceptions than the limit, counting both kinds. Each takes out only combinations of its block, some that no other does, and no row with the block's own value.
+- There are no wide exceptions unless you allow them. For each key, one is free or names some but not all of the members, and it takes out at least two combinations.
 - Each block stands for some tuple, and each member of its sets is in one.
 
 **Proved outright,** for calls that return:
 - A fold fails only for uneven or conflicting rows, and always does for those. The rows that it names are at fault.
 - `fold_rows`, which the other folds call, never gives a longer result than it would with `max_exceptions: 0` and the same `max_orders`. No other two limits are compared.
+- `fold_rows` with wide exceptions gives each value blocks that are shorter than without them and the other options alike, or exactly the same.
 - `expand` and `tuples` list just the tuples that `has` accepts. Expanding a fold's result gives back its rows, once each.
 - `runs` has every member of the set and no other, and no run skips a position.
 - The ranges and single members that `describe` chooses for a set stand for all of its members, and for nothing else on the key's scale. With `Column.numbered`, the second half needs each member to have its own position, as it does with `whole_number`. Writing them out as text is only tested.
@@ -67,9 +103,11 @@ A repeated row counts once. Folding fails with `UnevenRow` if the rows don't all
 The proofs are checked for keys of Text or Int, and for the key and position functions that this project passes.
 
 **Only tested:**
-- That valid rows get an answer, and not a panic. The tests fold drawn rows with up to 12 keys and five values, fixed ones with up to 140 keys, every 3 by 3 grid of two values and gaps, and a million rows.
+- That valid rows get an answer, and not a panic. The tests fold drawn rows with up to 12 keys and five values, fixed ones with up to 140 keys, every 3 by 3 grid of two values and gaps, and a million rows. All of those shapes are tried with wide exceptions too.
 - That the result is as short as the best order's for up to four keys, and that exceptions aren't used when they'd only tie.
-- The order of values and of members, and that a failure names the first row at fault.
+- That the one block with wide exceptions is found whenever it's promised above, and that they're used where a value needs several blocks.
+- That `has` reads a wide exception as it's described above. The other proofs take `has` as what a block means.
+- The order of values and of members, in a wide exception too, and that a failure names the first row at fault.
 - That `runs` lists each member once, in the scale's order, and makes each run as long as it can.
-- That `Column.listed` keeps your scale's order, and the text that `describe` writes. Whole lines are read back, with all three kinds of column, quoted names and members, and exceptions.
-- That a fold's time grows about in step with its rows and with `max_orders`, and hardly depends on which key comes first.
+- That `Column.listed` keeps your scale's order, and the text that `describe` writes. Whole lines are read back, with all three kinds of column, quoted names and members, and both kinds of exception.
+- That a fold's time grows about in step with its rows and with `max_orders`, and hardly depends on which key comes first, and that wide exceptions at most triple it, for seven shapes of input.

@@ -150,5 +150,6 @@ test "rows whose hashes collide are folded, however many exceptions are allowed"
   far = "1101000000111001000110110000000011000010111101000110011111111000001000"
     + "010010000000010010000000011100000100110101100110110000010011001001110"
   given = ["0".repeat(far.size), far].flat_map(rest => tuples("a{rest} b{rest} c{rest} d{rest}"))
-  expect combos.fold(given, Options { max_exceptions: 1 << 56 }).size == 2
+  options = Options { max_exceptions: 1 << 56, wide_exceptions: each(false, true) }
+  expect combos.fold(given, options).size == 2
 }
