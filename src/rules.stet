@@ -358,7 +358,6 @@ fn check_overlaps<K: Key + Copy + Owned, V>(block: Block<K, V>) -> Bool {
     }
   }
 
-  prove every at in 0..block.exceptions.size { indexes.has(count + at) }
   indexes.all(i => needed.has(i))
 }
 

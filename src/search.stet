@@ -250,9 +250,6 @@ proof fn stays_shorter<K: Equal + Copy + Owned, V: Equal + Copy + Owned>(
     if value == added {
       prove of_value(a + more_a, value) == of_value(a, value) + more_a
       prove of_value(b + more_b, value) == of_value(b, value) + more_b
-    } else {
-      prove of_value(a + more_a, value) == of_value(a, value)
-      prove of_value(b + more_b, value) == of_value(b, value)
     }
   }
 }

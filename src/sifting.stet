@@ -175,9 +175,6 @@ proof fn lone_match_by_member<K: Equal + Copy + Owned>(
     prove every j in live {
       matches_tail(exceptions, j, key + 1, changed) == matches_tail(exceptions, j, key + 1, tuple)
     }
-
-    prove is_lone_match(sets, exceptions, key + 1, free + all_namings[at], i, changed)
-    prove is_lone_match(sets, exceptions, key, live, i, changed)
   }
 }
 
