@@ -1,7 +1,7 @@
 # Notes
 
 ## Open questions
-- **May `Block` and `Options` gain a field, when programs "must work unchanged"?** Wide exceptions need one in each, and both have defaults, so code that builds or reads them works as before, and so does saved data. But Stet refuses a pattern that lists every old field with no `..`, such as `Block { sets, exceptions, value } = block`, and a whole record that's printed or written as JSON shows the new field. Only a second kind of block, with folds of its own, would avoid that, and the ticket asks for an option.
+- **What if `map_values` gives two old values the same new one?** The ticket says that each block keeps its sets and exceptions, but that can break rules 4 and 7. In the price list, making 24 and 27 one price leaves two blocks that differ only in their warehouses, and making 9 into 20 leaves an exception that takes out its block's own value. The rules win, so just such a value's tuples are folded again, which takes as long as any fold of them. Blocks that break neither rule are kept, even where a new fold would be shorter: rules 10 and 11 and the second half of 5 are about a fold's options, and this call has none.
 
 ## Rules that must always hold
 1. My blocks stand for every tuple that I gave, and for no other.
@@ -15,6 +15,8 @@
 9. I only get wide exceptions if I ask for them. For each key, one names some but not all of its block's members, or leaves the key free, and it takes out at least two combinations.
 10. For each value, my blocks with wide exceptions allowed are either shorter than without and the other options alike, or exactly the same.
 11. With wide exceptions allowed, a value's blocks are no longer than any one block that has all of its tuples and keeps the limit, if that block has one exception of any shape, or up to three that each name at most one member for a key.
+12. My blocks with new values stand for exactly the tuples that the old ones did, once each.
+13. Each of those tuples has the value that my function gives for its old value.
 
 ## Other rules
 - The same keys can't come with two values. A caller who means both can make the value one more key.
@@ -30,3 +32,7 @@
 - Members are consecutive by their key's scale, and not by being neighbors in the data. A member that isn't on the scale is written out after the rest. `whole_number` gives no position to "007" or "+7".
 - `describe` puts a member in JSON's quotes if it's empty, is just `*`, begins or ends with a dot or any kind of space, or has `..`, a comma, a semicolon, a parenthesis, a double quote, a control character, a line separator or a mark that changes the direction of text. Those last three are escaped, as in `\u2028`. A column's name is quoted only if it has a semicolon, a double quote or one of those three. Characters with no width are written as they are.
 - No rows give no blocks, and rows with no keys give one block with no sets.
+- `map_values` groups blocks by their new values, in the order in which those first appear. Each block keeps its place in its group, its sets and its exceptions, unless its new value's blocks would break rule 4 or 7.
+- A value that `map_values` folds again gets no more exceptions in a block than some block that I passed has, and wide ones only if I passed one. It follows the default number of orders, and its members are in the order in which its own old blocks' tuples have them.
+- If no two values become one, `map_values` takes time that goes by the blocks' length.
+- A block and the options may gain a field that has a default.
