@@ -32,11 +32,12 @@ pub fn Column.numbered(take name: Text, take position_of: fn(K) -> Int?) -> Colu
 // column for each key, and an entry for each in a wide exception.
 pub fn Block.describe<K: Key + Copy + Owned + Shown, V>(self, columns: [Column<K>]) -> Text {
   require columns.size == @sets.size
-  require @wide_exceptions.all(wide => wide.named.size == @sets.size)
 
   var parts = List.filled_by(@sets.size, key => columns[key].describe(@sets[key]))
   var exceptions = @exceptions.map(tuple => tuple.map(member => spelled(member)))
   for wide in @wide_exceptions {
+    // As a `require`, this would be a loop that each caller is warned of.
+    if wide.named.size != @sets.size { panic("a wide exception needs an entry for each key") }
     exceptions.push(List.filled_by(@sets.size, key => columns[key].describe_named(wide.named[key])))
   }
 

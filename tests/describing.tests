@@ -1,4 +1,6 @@
 import combos { Block, Column, WideException, whole_number }
+import sim
+import tasks
 
 fn columns() -> List<Column<Text>> {
   [
@@ -32,6 +34,14 @@ test "wide exceptions follow the single ones, with parentheses for more than one
 
   expect block.describe(columns()).cut_text("; except ").1
     == `(S, red, 1), (M..XL, "*", *), ((S, M), *, (1, 3..5))`
+}
+
+test "a wide exception with too few or too many entries isn't written" {
+  sim.allow_panics(1)
+  entry: List<Text>? = ["S"]
+  wide = WideException { named: List.filled(each(0, 2), entry) }
+  block = Block<Text> { sets: [["S", "M"]], wide_exceptions: [wide], value: () }
+  expect tasks.isolated(() => block.describe([Column.plain("size")])) fails tasks.StopReport { .. }
 }
 
 fn described(take set: List<Text>, take column: Column<Text>) -> Text {
