@@ -3,7 +3,7 @@
 
 pub module
 
-part src/blocks, src/describing, src/ranges
+part src/blocks, src/describing, src/mapping, src/ranges
 
 import ./src/input
 import ./src/rules

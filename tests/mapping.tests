@@ -1,0 +1,121 @@
+// Giving folded blocks new values.
+
+import combos { Block, Column, Options, Row, length, map_values, whole_number }
+
+const sizes: List<Text> = ["XS", "S", "M", "L", "XL"]
+
+fn priced(
+  take sets: List<List<Text>>,
+  warehouse_count: Size,
+  price: fn(Str, Str, Str) -> Int?,
+) -> List<Row<Text, Int>> {
+  sets.push(List.filled_by(warehouse_count, n => "{n + 1}"))
+  Block { sets, value: () }.tuples()
+    .filter_map(keys => price(keys[0], keys[1], keys[2]).map(value => Row { keys, value }))
+}
+
+// The 200 prices at the top of README.md.
+fn price_list() -> List<Block<Text, Int>> {
+  combos.fold_rows(priced([sizes, ["red", "green", "blue", "black"]], 10, listed_price))
+}
+
+table listed_price(size: Str, color: Str, warehouse: Str) -> Int? {
+  "M"  | "green" | "7"         => 9
+  "XL" | _       | "9" or "10" => 27
+  "XL" | _       | _           => 24
+  _    | _       | _           => 20
+}
+
+// A list of 42 prices that needs a wide exception.
+fn scarce_pink() -> List<Block<Text, Int>> {
+  rows = priced([["S", "M", "L"], ["red", "blue", "pink"]], 5, pink_price)
+  combos.fold_rows(rows, Options { wide_exceptions: true })
+}
+
+table pink_price(size: Str, color: Str, warehouse: Str) -> Int? {
+  "L" | "pink" | "1" or "2" => 25
+  "L" | "pink" | _          => none
+  _   | _      | _          => 20
+}
+
+fn lines<V: Shown>(blocks: [Block<Text, V>]) -> List<Text> {
+  columns: List<Column<Text>> = [
+    Column.listed("size", sizes),
+    Column.plain("color"),
+    Column.numbered("warehouse", whole_number),
+  ]
+
+  blocks.map(block => "{block.value}: {block.describe(columns[..block.sets.size])}")
+}
+
+fn price_list_at<V: Shown>(values: [V]) -> List<Text> {
+  [
+    "{values[0]}: size XS..L; color red, green, blue, black; warehouse 1..10; except (M, green, 7)",
+    "{values[1]}: size M; color green; warehouse 7",
+    "{values[2]}: size XL; color red, green, blue, black; warehouse 1..8",
+    "{values[3]}: size XL; color red, green, blue, black; warehouse 9, 10",
+  ]
+}
+
+test "adding one to each price changes only the values, and not the blocks that were passed" {
+  before = price_list()
+  after = map_values(before, price => price + 1)
+  expect lines(after) == price_list_at([21, 10, 25, 28])
+  expect lines(before) == price_list_at([20, 9, 24, 27])
+
+  rows = combos.expand(after)
+  expect rows.size == 200
+  expect rows.has(Row { keys: ["M", "green", "7"], value: 10 })
+  expect rows.has(Row { keys: ["M", "green", "8"], value: 21 })
+}
+
+table label(price: Int) -> Text {
+  20   => "regular"
+  9    => "sale"
+  24   => "large"
+  27   => "remote"
+  else => "unknown"
+}
+
+test "the new values may be of another type" {
+  expect lines(map_values(price_list(), label))
+    == price_list_at<Text>(["regular", "sale", "large", "remote"])
+}
+
+test "two values may swap" {
+  swapped = map_values(price_list(), price => match price {
+    24 => 27
+    27 => 24
+    else => price
+  })
+
+  expect lines(swapped) == price_list_at([20, 9, 27, 24])
+}
+
+test "a block keeps its wide exceptions" {
+  before = scarce_pink()
+  after = map_values(before, price => 2 * price)
+  expect combos.expand(before).size == 42 and length(before) == 19 and length(after) == 19
+  expect lines(after) == [
+    "40: size S..L; color red, blue, pink; warehouse 1..5; except (L, pink, *)",
+    "50: size L; color pink; warehouse 1, 2",
+  ]
+}
+
+test "blocks are grouped by their new values, and otherwise keep their order" {
+  before = combos.fold_rows<Text, Int>([
+    Row { keys: ["S", "red"], value: 10 },
+    Row { keys: ["M", "blue"], value: 20 },
+    Row { keys: ["L", "green"], value: 30 },
+  ])
+
+  expect before.map(block => block.value) == [10, 20, 30]
+  expect lines(map_values(before, price => if price == 20 { 20 } else { 15 }))
+    == ["15: size S; color red", "15: size L; color green", "20: size M; color blue"]
+}
+
+test "there may be no blocks, or one with no sets" {
+  expect map_values(List<Block<Text, Int>>(), price => price + 1) == []
+  keyless = combos.fold_rows<Text, Int>([Row { keys: [], value: 5 }])
+  expect map_values(keyless, price => price + 1) == [Block { sets: [], value: 6 }]
+}
