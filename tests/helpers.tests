@@ -35,6 +35,11 @@ pub fn expect_rules(
   folded: [Block<Int, Int>],
   options: Options = Options {},
 ) {
+  expect_rules_in_any_order(rows, folded, options)
+  expect_order(rows, folded)
+}
+
+fn expect_rules_in_any_order(rows: [Row<Int, Int>], folded: [Block<Int, Int>], options: Options) {
   given = Set.of(rows)
   var expanded = List<Row<Int, Int>>()
   for block in folded {
@@ -57,12 +62,47 @@ pub fn expect_rules(
   expect Set.of(expanded) == given
   expect Set.of(expanded.map(row => row.keys)).size == expanded.size
 
-  plain = folded.filter(block => block.exceptions.is_empty() and block.wide_exceptions.is_empty())
+  expect not has_pair_to_merge(folded)
+}
+
+fn has_pair_to_merge(blocks: [Block<Int, Int>]) -> Bool {
+  plain = blocks.filter(block => block.exceptions.is_empty() and block.wide_exceptions.is_empty())
   for at, a in plain {
-    for b in plain[..at] { expect a.value != b.value or differing_keys(a, b) > 1 }
+    if plain[..at].any(b => a.value == b.value and differing_keys(a, b) <= 1) { return true }
   }
 
-  expect_order(rows, folded)
+  false
+}
+
+// `mapped` is what became of the rows' `folded` blocks, when each value v became `new_values[v]`.
+pub fn expect_mapped(
+  rows: [Row<Int, Int>],
+  folded: [Block<Int, Int>],
+  options: Options,
+  new_values: [Int],
+  mapped: [Block<Int, Int>],
+) {
+  new_rows = rows.map(row => Row { keys: row.keys, value: new_values[row.value] })
+  expect_rules_in_any_order(new_rows, mapped, options)
+
+  kept = folded.map(block => Block { ..block, value: new_values[block.value] })
+  values = Set.of(kept.map(block => block.value)).keys()
+  expect mapped == values.flat_map(value => mapped.filter(block => block.value == value))
+
+  for value in values {
+    own = kept.filter(block => block.value == value)
+    takes_out_own =
+      new_rows.any(row => row.value == value and own.any(block => is_excepted(block, row.keys)))
+
+    if not takes_out_own and not has_pair_to_merge(own) {
+      expect mapped.filter(block => block.value == value) == own
+    }
+  }
+}
+
+fn is_excepted(block: Block<Int, Int>, keys: List<Int>) -> Bool {
+  (every key in 0..keys.size { block.sets[key].has(keys[key]) })
+    and (block.exceptions.has(keys) or block.wide_exceptions.any(wide => takes_out(wide, keys)))
 }
 
 // Expects a wide exception to be well formed, and returns its combinations.

@@ -119,3 +119,56 @@ test "there may be no blocks, or one with no sets" {
   keyless = combos.fold_rows<Text, Int>([Row { keys: [], value: 5 }])
   expect map_values(keyless, price => price + 1) == [Block { sets: [], value: 6 }]
 }
+
+test "blocks that come to share a value and differ along one key are merged" {
+  expect lines(map_values(price_list(), price => min(price, 24))) == [
+    "20: size XS..L; color red, green, blue, black; warehouse 1..10; except (M, green, 7)",
+    "9: size M; color green; warehouse 7",
+    "24: size XL; color red, green, blue, black; warehouse 1..10",
+  ]
+}
+
+test "an exception goes when its tuple gets the block's own value" {
+  expect lines(map_values(price_list(), price => max(price, 20))) == [
+    "20: size XS..L; color red, green, blue, black; warehouse 1..10",
+    "24: size XL; color red, green, blue, black; warehouse 1..8",
+    "27: size XL; color red, green, blue, black; warehouse 9, 10",
+  ]
+
+  expect lines(map_values(price_list(), _ => 20))
+    == ["20: size XS..XL; color red, green, blue, black; warehouse 1..10"]
+}
+
+test "a wide exception gives back the tuples that get the block's own value" {
+  expect lines(map_values(scarce_pink(), _ => 20))
+    == ["20: size S..L; color red, blue, pink; warehouse 1..5; except (L, pink, 3..5)"]
+}
+
+test "blocks that come to share a value and break no rule are kept, though a fold is shorter" {
+  expect lines(map_values(price_list(), price => if price == 24 { 20 } else { price })) == [
+    "20: size XS..L; color red, green, blue, black; warehouse 1..10; except (M, green, 7)",
+    "20: size XL; color red, green, blue, black; warehouse 1..8",
+    "9: size M; color green; warehouse 7",
+    "27: size XL; color red, green, blue, black; warehouse 9, 10",
+  ]
+}
+
+test "folding a value again adds no exceptions to blocks that had none" {
+  rows = priced([sizes, ["red", "green", "blue", "black"]], 10, listed_price)
+  before = combos.fold_rows(rows, Options { max_exceptions: 0 })
+  after = map_values(before, price => price == 9)
+  expect after.size < before.size
+  expect after.all(block => block.exceptions.is_empty() and block.wide_exceptions.is_empty())
+}
+
+test "if no values become one, the tuples are never listed" {
+  sets = List.filled(10, List.filled_by(100, n => Int(n)))
+  hole = List.filled(10, 0)
+  blocks: List<Block<Int, Int>> = [
+    Block { sets, exceptions: [hole], value: 1 },
+    Block { sets: hole.map(member => [member]), value: 2 },
+  ]
+
+  expect map_values(blocks, value => value + 1)
+    == blocks.map(block => Block { ..block, value: block.value + 1 })
+}

@@ -3,7 +3,7 @@
 
 import combos { Block, Options, Row }
 import random { Rng }
-import ./helpers { all_combinations, expect_rules, numbers, tuples }
+import ./helpers { all_combinations, expect_mapped, expect_rules, numbers, tuples }
 
 // Folds with several options, and compares each result with the one that has no exceptions.
 fn expect_answers(edit rng: Rng, values: Map<List<Int>, Int>) {
@@ -109,6 +109,26 @@ test "tangles of several values get an answer, with up to 12 keys" (seed: u64) {
   var rng = random.new(seed)
   (key_count, value_count) = (1 + rng.below(12), 1 + rng.below(4))
   expect_answers(edit rng, tangle(edit rng, key_count, value_count))
+}
+
+test "new values keep the rules, and change no block unless a rule needs it" {
+  var rng = random.new(each(0..400))
+  key_count = 1 + rng.below(5)
+  values = match each(0..3) {
+    0 => notched(edit rng, key_count)
+    1 => patches(edit rng, key_count)
+    else => tangle(edit rng, key_count, 5)
+  }
+
+  var rows = values.map((keys, value) => Row { keys, value })
+  rng.shuffle(edit rows)
+  options = Options { max_exceptions: rng.below(5), wide_exceptions: rng.below(2) == 0 }
+  folded = combos.fold_rows(rows, options)
+  for value_count in [1, 2, 5] {
+    new_values = List.filled_by(5, _ => Int(rng.below(value_count)))
+    mapped = combos.map_values(folded, value => new_values[value])
+    expect_mapped(rows, folded, options, new_values, mapped)
+  }
 }
 
 // Past 63 keys, the combinations of two members each are too many for an Int to count.
