@@ -64,3 +64,29 @@ pub fn blocks_with_and_without_wide(
     combos.fold_rows(rows, Options { ..options, wide_exceptions: false }),
   )
 }
+
+// A fold's blocks with new values keep the fold's rules, for the same rows with those values. This
+// function gives many prices one label.
+pub fn fold_then_label(rows: [Row<Text, Int>], options: Options) -> List<Block<Text, Text>>
+    fails UnevenRow | Conflict {
+  spec labeled = rows.map(row => Row { keys: row.keys, value: label(row.value) })
+
+  claim if succeeds { rules.stand_for(result, labeled) }
+  claim if succeeds { rules.never_overlap(result) and rules.never_repeat(result) }
+  claim if succeeds { rules.are_fully_merged(result) }
+  claim if succeeds { rules.keep_limit(result, options.max_exceptions) }
+  claim if succeeds { options.wide_exceptions or rules.have_none_wide(result) }
+  claim if succeeds { rules.need_every_exception(result, labeled) }
+  claim if succeeds { rules.need_every_member(result) }
+
+  blocks = combos.fold_rows(rows, options)
+  proof rules.rows_and_tuples(blocks, rows)
+  mapped = combos.map_values(blocks, label)
+  prove rules.stand_for(mapped, labeled)
+  proof rules.rows_and_tuples(mapped, labeled)
+  mapped
+}
+
+fn label(price: Int) -> Text {
+  if price < 10 { "sale" } else { "regular" }
+}

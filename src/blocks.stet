@@ -45,10 +45,19 @@ internal fn Block.has_exceptions(self) -> Bool {
 pub fn Block.tuples<K: Key + Copy + Owned, V>(self) -> List<List<K>> {
   claim every tuple: List<K> { result.has(tuple) == @has(tuple) }
 
-  left_out = Set.of(@exceptions)
-  indexes = List.filled_by(@wide_exceptions.size, i => Int(i))
-  live = indexes.filter(i => @wide_exceptions[i].named.size == @sets.size)
-  var tuples = sifting.kept_tails(@sets, @wide_exceptions, 0, live)
+  kept_tuples(@sets, @exceptions, @wide_exceptions)
+}
+
+// This isn't given the value, so a proof can tell that a new value doesn't change the list.
+fn kept_tuples<K: Key + Copy + Owned>(
+  sets: [List<K>],
+  exceptions: [List<K>],
+  wide_exceptions: [WideException<K>],
+) -> List<List<K>> {
+  left_out = Set.of(exceptions)
+  indexes = List.filled_by(wide_exceptions.size, i => Int(i))
+  live = indexes.filter(i => wide_exceptions[i].named.size == sets.size)
+  var tuples = sifting.kept_tails(sets, wide_exceptions, 0, live)
   tuples.retain(tuple => not left_out.has(tuple))
   tuples
 }

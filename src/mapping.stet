@@ -12,10 +12,42 @@ pub fn map_values<K: Key + Copy + Owned, V: Equal + Copy + Owned, W: Key + Copy 
   blocks: [Block<K, V>],
   new_value: fn(V) -> W,
 ) -> List<Block<K, W>> {
+  claim every row: Row<K, W> {
+    (any block in result { block.has(row.keys) and block.value == row.value })
+      == any block in blocks { block.has(row.keys) and new_value(block.value) == row.value }
+  }
+
+  claim if rules.are_as_folded(blocks) { rules.are_as_folded(result) }
+  claim if rules.have_none_wide(blocks) { rules.have_none_wide(result) }
+  claim every limit: Size {
+    if rules.keep_limit(blocks, limit) { rules.keep_limit(result, limit) }
+  }
+
   options = strictest_options(blocks)
+  groups = blocks.group_by(block => new_value(block.value))
+  prove every block in blocks { groups.has(new_value(block.value)) }
   var mapped = List<Block<K, W>>()
-  for value, group in blocks.group_by(block => new_value(block.value)) {
-    mapped.append(map_group(group, value, options))
+  for value, group in groups {
+    invariant every block in mapped { not _rest.has(block.value) }
+    invariant every block in mapped { comes_from(block, blocks, new_value) }
+    invariant every block in blocks {
+      _rest.has(new_value(block.value)) or is_held_by(block, mapped, new_value(block.value))
+    }
+
+    invariant if rules.are_as_folded(blocks) { rules.are_as_folded(mapped) }
+    invariant keep_options(mapped, options)
+
+    prove group == blocks.filter(block => new_value(block.value) == value)
+    prove every block in group { blocks.has(block) and new_value(block.value) == value }
+    more = map_group(group, value, options)
+    prove every block in more { comes_from(block, blocks, new_value) }
+    prove every block in group { is_held_by(block, mapped + more, value) }
+    prove if rules.are_as_folded(blocks) { rules.are_as_folded(mapped + more) } by {
+      some_stay_folded(blocks, block => new_value(block.value) == value)
+      stay_folded_together(mapped, more, blocks, new_value)
+    }
+
+    mapped.append(more)
   }
 
   mapped
@@ -23,6 +55,12 @@ pub fn map_values<K: Key + Copy + Owned, V: Equal + Copy + Owned, W: Key + Copy 
 
 // Blocks don't say what their fold allowed, but it allowed at least what they have.
 fn strictest_options<K, V>(blocks: [Block<K, V>]) -> Options {
+  claim keep_options(blocks, result)
+  claim result.wide_exceptions == not rules.have_none_wide(blocks)
+  claim every limit: Size {
+    if rules.keep_limit(blocks, limit) { result.max_exceptions <= limit }
+  }
+
   counts = blocks.map(block => block.exceptions.size + block.wide_exceptions.size)
   Options {
     max_exceptions: counts.max() else 0,
@@ -36,10 +74,15 @@ fn map_group<K: Key + Copy + Owned, V: Equal, W: Key + Copy + Owned>(
   value: W,
   options: Options,
 ) -> List<Block<K, W>> {
-  kept = group.map(block => with_value(block, value))
+  claim every block in result { block.value == value }
+  claim have_same_tuples(result, group)
+  claim if rules.are_as_folded(group) { rules.are_as_folded(result) }
+  claim if keep_options(group, options) { keep_options(result, options) }
+
+  kept = with_value(group, value)
   if group.all(block => block.value == group[0].value) { return kept }
 
-  (if fit_together(kept, options) { kept } else { fold_rows(expand(kept), options) }) catch _ {
+  (if fit_together(kept, options) { kept } else { refold(kept, options) }) catch _ {
     panic("a fold's blocks all have the same number of keys")
   }
 }
@@ -50,19 +93,126 @@ fn fit_together<K: Key + Copy + Owned, V: Key + Copy + Owned>(
   blocks: [Block<K, V>],
   options: Options,
 ) -> Bool {
+  claim if succeeds {
+    result
+      == (rules.are_fully_merged(blocks)
+        and rules.need_their_exceptions(blocks)
+        and keep_options(blocks, options))
+  }
+
   if not rules.check_merged(blocks) { return false }
   if not blocks.any(block => block.has_exceptions()) { return true }
 
-  values = input.values_by_tuple(expand(blocks))
+  rows = expand(blocks)
+  values = input.values_by_tuple(rows)
+  proof rules.rows_and_tuples(blocks, rows)
   rules.check_exceptions(blocks, values, options.max_exceptions)
     and rules.check_all_wide(blocks, values, options.wide_exceptions)
 }
 
-fn with_value<K: Copy + Owned, V, W: Owned>(block: Block<K, V>, take value: W) -> Block<K, W> {
-  Block {
+fn refold<K: Key + Copy + Owned, V: Key + Copy + Owned>(
+  blocks: [Block<K, V>],
+  options: Options,
+) -> List<Block<K, V>> {
+  claim if succeeds {
+    rules.are_as_folded(result) and keep_options(result, options)
+  }
+
+  claim if succeeds { have_same_tuples(result, blocks) }
+  claim if succeeds {
+    every block in result {
+      any other in blocks { other.value == block.value }
+    }
+  }
+
+  rows = expand(blocks)
+  folded = fold_rows(rows, options)
+  proof rules.rows_and_tuples(blocks, rows)
+  proof rules.rows_and_tuples(folded, rows)
+  folded
+}
+
+fn with_value<K: Key + Copy + Owned, V: Equal, W: Equal + Copy + Owned>(
+  blocks: [Block<K, V>],
+  value: W,
+) -> List<Block<K, W>> {
+  claim result.size == blocks.size and every i in 0..blocks.size {
+    result[i].value == value and is_same_shape(result[i], blocks[i])
+  }
+
+  claim if rules.never_overlap(blocks) { rules.never_overlap(result) }
+  claim if rules.never_repeat(blocks) { rules.never_repeat(result) }
+  claim if rules.need_every_member(blocks) { rules.need_every_member(result) }
+
+  blocks.map(block => Block {
     sets: block.sets,
     exceptions: block.exceptions,
     value,
     wide_exceptions: block.wide_exceptions,
+  })
+}
+
+spec fn is_same_shape<K: Equal, V, W>(a: Block<K, V>, b: Block<K, W>) -> Bool {
+  a.sets == b.sets and a.exceptions == b.exceptions and a.wide_exceptions == b.wide_exceptions
+}
+
+spec fn keep_options<K, V>(blocks: [Block<K, V>], options: Options) -> Bool {
+  rules.keep_limit(blocks, options.max_exceptions)
+    and (options.wide_exceptions or rules.have_none_wide(blocks))
+}
+
+spec fn have_same_tuples<K: Equal, V, W>(a: [Block<K, V>], b: [Block<K, W>]) -> Bool {
+  every tuple: List<K> {
+    (any block in a { block.has(tuple) }) == any block in b { block.has(tuple) }
   }
+}
+
+// Each of the new block's tuples is in an old one, whose value became the new block's.
+spec fn comes_from<K: Equal, V, W: Equal>(
+  mapped: Block<K, W>,
+  blocks: [Block<K, V>],
+  new_value: fn(V) -> W,
+) -> Bool {
+  every tuple: List<K> {
+    if mapped.has(tuple) {
+      any block in blocks { block.has(tuple) and new_value(block.value) == mapped.value }
+    }
+  }
+}
+
+// Each of the old block's tuples is in a new one that has this value.
+spec fn is_held_by<K: Equal, V, W: Equal>(
+  block: Block<K, V>,
+  mapped: [Block<K, W>],
+  value: W,
+) -> Bool {
+  every tuple: List<K> {
+    if block.has(tuple) {
+      any holder in mapped { holder.has(tuple) and holder.value == value }
+    }
+  }
+}
+
+proof fn some_stay_folded<K: Key + Copy + Owned, V: Equal + Copy + Owned>(
+  blocks: [Block<K, V>],
+  is_chosen: fn(Block<K, V>) -> Bool,
+) {
+  require rules.are_as_folded(blocks)
+  claim rules.are_as_folded(blocks.filter(is_chosen))
+}
+
+// New blocks with different values came from different old ones, so they can't overlap.
+proof fn stay_folded_together<K: Key + Copy + Owned, V: Equal, W: Equal + Copy + Owned>(
+  a: [Block<K, W>],
+  b: [Block<K, W>],
+  blocks: [Block<K, V>],
+  new_value: fn(V) -> W,
+) {
+  require rules.are_as_folded(a), rules.are_as_folded(b), rules.never_overlap(blocks)
+  require every block in a + b { comes_from(block, blocks, new_value) }
+  require every x in a {
+    every y in b { x.value != y.value }
+  }
+
+  claim rules.are_as_folded(a + b)
 }

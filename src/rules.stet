@@ -185,6 +185,49 @@ spec fn uses<K: Equal, V>(block: Block<K, V>, key: Int, member: K) -> Bool {
   }
 }
 
+// The rules that can be read off the blocks alone, without the rows and the options of their fold.
+pub spec fn are_as_folded<K: Key + Copy + Owned, V: Equal>(blocks: [Block<K, V>]) -> Bool {
+  never_overlap(blocks)
+    and never_repeat(blocks)
+    and are_fully_merged(blocks)
+    and need_their_exceptions(blocks)
+    and need_every_member(blocks)
+}
+
+// `need_every_exception`, for the rows that the blocks themselves stand for.
+pub spec fn need_their_exceptions<K: Equal, V: Equal>(blocks: [Block<K, V>]) -> Bool {
+  every block in blocks {
+    has_distinct_holes(block) and has_proper_wide(block) and every other in blocks {
+      every tuple: List<K> {
+        not (other.value == block.value and other.has(tuple) and takes_out(block, tuple))
+      }
+    }
+  }
+}
+
+// Says what `stand_for` does from each side, so that a proof needn't think of a Row to try.
+pub proof fn rows_and_tuples<K: Equal + Copy + Owned, V: Equal + Copy + Owned>(
+  blocks: [Block<K, V>],
+  rows: [Row<K, V>],
+) {
+  require stand_for(blocks, rows)
+  claim every row in rows {
+    any block in blocks { block.has(row.keys) and block.value == row.value }
+  }
+
+  claim every block in blocks {
+    every keys: List<K> {
+      if block.has(keys) {
+        any row in rows { row.keys == keys and row.value == block.value }
+      }
+    }
+  } by {
+    prove rows.has(Row { keys, value: block.value }) or not block.has(keys)
+  }
+
+  claim need_their_exceptions(blocks) == need_every_exception(blocks, rows)
+}
+
 // Checks that the block stands for some tuple, and that each of its members is in one.
 pub fn check_members<K: Key + Copy + Owned, V>(block: Block<K, V>) -> Bool {
   claim result == uses_its_members(block)
