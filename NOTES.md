@@ -1,7 +1,7 @@
 # Notes
 
 ## Open questions
-- **What if `map_values` gives two old values the same new one?** The ticket says that each block keeps its sets and exceptions, but that can break rules 4 and 7. In the price list, making 24 and 27 one price leaves two blocks that differ only in their warehouses, and making 9 into 20 leaves an exception that takes out its block's own value. The rules win, so just such a value's tuples are folded again, which takes as long as any fold of them. Blocks that break neither rule are kept, even where a new fold would be shorter: rules 10 and 11 and the second half of 5 are about a fold's options, and this call has none.
+- **What if `map_values` gives two old values the same new one?** The ticket says that each block keeps its sets and exceptions, but that can break rules 4 and 7. In the price list, making 24 and 27 one price leaves two blocks that differ only in their warehouses, and making 9 into 20 leaves an exception that takes out its block's own value. The rules win, so just such a value's tuples are folded again, which takes as long as any fold of them, and may rewrite or lengthen its other blocks. Blocks that break neither rule are kept, even where a new fold would be shorter: rules 10 and 11 and the second half of 5 are about a fold's options, and this call has none.
 
 ## Rules that must always hold
 1. My blocks stand for every tuple that I gave, and for no other.

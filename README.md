@@ -32,6 +32,7 @@ fn main() {
 | `fold(tuples)` | Folds tuples, each of which is a list of keys. |
 | `fold_rows(rows)` | Folds `Row { keys, value }`s. Only those with the same value share a block. |
 | `fold_items(items, [size_of, color_of], item => item.price)` | Folds your own items, by named key functions and a value. |
+| `map_values(blocks, price => price + 1)` | Returns a fold's blocks with new values, which may be of another type. |
 | `expand(blocks)` | Returns the rows that the blocks stand for. |
 | `length(blocks)` | Counts one for each block, each member of a set, each key of a single exception and each member that a wide exception names. Folding makes this small. |
 | `block.sets`, `.exceptions`, `.wide_exceptions`, `.value` | A block's parts. |
@@ -79,6 +80,38 @@ fn main() {
 
 Each value's blocks are then shorter than with the option off, or exactly the same. If one block within the limit could hold all of a value's tuples, with one exception of any shape or up to three that each name at most one member for a key, the result is no longer than that block. Otherwise it's the shortest that's found in a time that's in proportion to the rest of the fold.
 
+**New values.** `map_values` takes the blocks that a fold gave and a function from an old value to a new one, so you needn't fold again when prices change:
+
+```stet
+import local/combos { Column, Row }
+
+fn main() {
+  prices = combos.fold_rows<Text, Int>([
+    Row { keys: ["S", "red"], value: 20 }, Row { keys: ["M", "red"], value: 20 },
+    Row { keys: ["L", "red"], value: 24 }, Row { keys: ["S", "blue"], value: 9 },
+  ])
+
+  columns: List<Column<Text>> = [Column.listed("size", ["S", "M", "L"]), Column.plain("color")]
+  for block in combos.map_values(prices, price => price + 1) {
+    Console.print("${block.value}: {block.describe(columns)}")
+  }
+
+  for block in combos.map_values(prices, price => if price < 10 { "sale" } else { "regular" }) {
+    Console.print("{block.value}: {block.describe(columns)}")
+  }
+}
+```
+
+    $21: size S, M; color red
+    $25: size L; color red
+    $10: size S; color blue
+    regular: size S..L; color red
+    sale: size S; color blue
+
+Blocks come grouped by their new values, in the order in which those first appear, and otherwise keep their order, their sets and their exceptions. If no two values become one, the time goes by the blocks' length, however many tuples they stand for.
+
+Where several values become one, as 20 and 24 do above, their blocks may break a rule that a fold's always keep: two could be merged, or an exception takes out a tuple that now has its block's own value. All of that value's tuples are then folded again, which takes as long as any fold of them, and may give longer blocks than they had. None gets more exceptions than some block that you passed has, or a wide one unless you passed one. If they break neither rule, they're kept, even where a new fold would be shorter. Finding that out lists their tuples, if any of them has an exception.
+
 **Ranges.** `Column.plain(name)` writes every member out. `Column.listed(name, scale)` takes all of a key's members in order, and `Column.numbered(name, position_of)` takes a function that gives a member's position, such as `combos.whole_number` for digits in a Text. Give each member its own position, or a range will seem to have all those that share one. Both show three or more consecutive members as `first..last`, which includes both ends.
 
 **Speed.** A few hundred rows take about a millisecond, and a million rows of three keys take 1 to 15 seconds. Many keys cost more: 2,000 tangled rows of thirty keys take about 7 seconds, and a lower `max_orders` cuts that. Wide exceptions make a fold take up to about three times as long, and usually under twice. bench/main.stet has these cases.
@@ -96,18 +129,21 @@ Each value's blocks are then shorter than with the option off, or exactly the sa
 - A fold fails only for uneven or conflicting rows, and always does for those. The rows that it names are at fault.
 - `fold_rows`, which the other folds call, never gives a longer result than it would with `max_exceptions: 0` and the same `max_orders`. No other two limits are compared.
 - `fold_rows` with wide exceptions gives each value blocks that are shorter than without them and the other options alike, or exactly the same.
+- `map_values` returns blocks for exactly the tuples that it was given, each with your function's value for its old one. Given a fold's blocks, its own keep all the rules in the list above, with that fold's limit and its choice about wide exceptions. For a value that's folded again, that rests on the fold's checks.
 - `expand` and `tuples` list just the tuples that `has` accepts. Expanding a fold's result gives back its rows, once each.
 - `runs` has every member of the set and no other, and no run skips a position.
 - The ranges and single members that `describe` chooses for a set stand for all of its members, and for nothing else on the key's scale. With `Column.numbered`, the second half needs each member to have its own position, as it does with `whole_number`. Writing them out as text is only tested.
 
-The proofs are checked for keys of Text or Int, and for the key and position functions that this project passes.
+The proofs are checked for keys of Text or Int, and for the key, value and position functions that this project passes.
 
 **Only tested:**
 - That valid rows get an answer, and not a panic. The tests fold drawn rows with up to 12 keys and five values, fixed ones with up to 140 keys, every 3 by 3 grid of two values and gaps, and a million rows. All of those shapes are tried with wide exceptions too.
 - That the result is as short as the best order's for up to four keys, and that exceptions aren't used when they'd only tie.
 - That the one block with wide exceptions is found whenever it's promised above, and that they're used where a value needs several blocks.
 - That `has` reads a wide exception as it's described above. The other proofs take `has` as what a block means.
+- That `map_values` returns for any fold's blocks, groups them in order, and changes only their values unless a rule needs more. Adding one to a million rows' values takes under a hundredth of their fold's time.
 - The order of values and of members, in a wide exception too, and that a failure names the first row at fault.
 - That `runs` lists each member once, in the scale's order, and makes each run as long as it can.
 - That `Column.listed` keeps your scale's order, and the text that `describe` writes. Whole lines are read back, with all three kinds of column, quoted names and members, and both kinds of exception.
+- That this page's programs build with no warning, and print what's shown.
 - That a fold's time grows about in step with its rows and with `max_orders`, and hardly depends on which key comes first, and that wide exceptions at most triple it, for seven shapes of input.
