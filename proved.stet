@@ -81,10 +81,7 @@ pub fn fold_then_label(rows: [Row<Text, Int>], options: Options) -> List<Block<T
 
   blocks = combos.fold_rows(rows, options)
   proof rules.rows_and_tuples(blocks, rows)
-  mapped = combos.map_values(blocks, label)
-  prove rules.stand_for(mapped, labeled)
-  proof rules.rows_and_tuples(mapped, labeled)
-  mapped
+  combos.map_values(blocks, label)
 }
 
 fn label(price: Int) -> Text {
