@@ -121,20 +121,22 @@ Where several values become one, as 20 and 24 do above, their blocks may break a
 - The blocks stand for exactly the distinct rows that you gave, each with its own value.
 - No tuple is in two blocks, or twice in one.
 - No two blocks without exceptions share a value and differ along just one key.
-- No block has more exceptions than the limit, counting both kinds. Each takes out only combinations of its block, some that no other does, and no row with the block's own value.
-- There are no wide exceptions unless you allow them. For each key, one is free or names some but not all of the members, and it takes out at least two combinations.
+- No block has more exceptions than the limit, counting both kinds.
+- An exception takes out only combinations of its block, and at least one that no other exception does. It never takes out a row that has the block's own value.
+- There are no wide exceptions unless you allow them. A wide exception takes out at least two combinations. It leaves each key free, or names some but not all of that key's members.
 - Each block stands for some tuple, and each member of its sets is in one.
 
-**Proved outright,** for calls that return:
+**Proved outright,** for calls that finish without a panic:
 - A fold fails only for uneven or conflicting rows, and always does for those. The rows that it names are at fault.
 - `fold_rows`, which the other folds call, never gives a longer result than it would with `max_exceptions: 0` and the same `max_orders`. No other two limits are compared.
 - `fold_rows` with wide exceptions gives each value blocks that are shorter than without them and the other options alike, or exactly the same.
-- `map_values` returns blocks for exactly the tuples that it was given, each with your function's value for its old one. Given a fold's blocks, its own keep all the rules in the list above, with that fold's limit and its choice about wide exceptions. For a value that's folded again, that rests on the fold's checks.
+- `map_values` returns blocks for exactly the tuples that it was given, each with your function's value for its old one.
+- If you give `map_values` a fold's blocks, its result keeps the rules under "Checked on every fold", with that fold's limit and its choice about wide exceptions. Where it folds a value again, those rules are checked as in any fold. The two promises about length don't carry over: if values become one, the result can be longer than if you had folded with `max_exceptions: 0`, and several times as long as the blocks that you passed.
 - `expand` and `tuples` list just the tuples that `has` accepts. Expanding a fold's result gives back its rows, once each.
 - `runs` has every member of the set and no other, and no run skips a position.
-- The ranges and single members that `describe` chooses for a set stand for all of its members, and for nothing else on the key's scale. With `Column.numbered`, the second half needs each member to have its own position, as it does with `whole_number`. Writing them out as text is only tested.
+- The ranges and single members that `describe` chooses for a set stand for all of its members, and for nothing else on the key's scale. With `Column.numbered`, a range can take in more if your function gives two members one position, which `whole_number` never does. Writing the line's text is only tested.
 
-The proofs are checked for keys of Text or Int, and for the key, value and position functions that this project passes.
+The proofs are checked for keys of Text or Int. Where a call takes a function, as `fold_items`, `map_values` and `runs` do, they're checked for the functions that this project passes, and not for yours.
 
 **Only tested:**
 - That valid rows get an answer, and not a panic. The tests fold drawn rows with up to 12 keys and five values, fixed ones with up to 140 keys, every 3 by 3 grid of two values and gaps, and a million rows. All of those shapes are tried with wide exceptions too.
