@@ -18,10 +18,13 @@ fn grid(sizes: [Int], gap_count: Int, options: Options) -> Job {
   Job { tuples, options }
 }
 
+fn Job.fold(self) -> List<Block<Text>> {
+  combos.fold(@tuples, @options) catch _ { panic("a grid's rows are even") }
+}
+
 fn seconds(job: Job) -> F64 {
   start = Clock.monotonic()
-  blocks = combos.fold(job.tuples, job.options) catch _ { panic("a grid's rows are even") }
-  if blocks.is_empty() { panic("every job has tuples") }
+  if job.fold().is_empty() { panic("every job has tuples") }
   (Clock.monotonic() - start).float_seconds()
 }
 
@@ -67,6 +70,51 @@ fn time_follows_orders(sizes: [Int], gap_count: Int, max_exceptions: Size) -> Bo
   is_within(64.0, "32 times the orders of {sizes}, with {gap_count} gaps", many, few)
 }
 
+fn numbers(from: Int, count: Size) -> List<Int> { List.filled_by(count, n => from + n) }
+
+// Each store has the first few of 300 products, the last one, and some others at random.
+table Store | first_count: Size | other_count: Size {
+  small     | 30                | 40
+  usual     | 1                 | 203
+  complete  | 299               | 0
+}
+
+// Lists (store, product) by store. A complete store's block can take in each usual one's, and no
+// two usual ones can be joined.
+fn stock(stores: [Store]) -> List<List<Int>> {
+  var rng = random.new(1), tuples = List<List<Int>>()
+  for number, store in stores {
+    var others = copy numbers(0, 299)[store.first_count..]
+    rng.shuffle(edit others)
+    products = numbers(0, store.first_count) + others[..store.other_count].sorted() + [299]
+    for product in products { tuples.push([number, product]) }
+  }
+
+  tuples
+}
+
+fn with_high_limit(tuples: [List<Int>]) -> Job {
+  Job {
+    tuples: tuples.map(keys => keys.map(key => "{key}")),
+    options: Options { max_exceptions: 1_000_000 },
+  }
+}
+
+fn is_no_longer(most: Int, name: Str, job: Job) -> Bool {
+  length = combos.length(job.fold())
+  Console.print("{name}: a length of {length}, and {most} is allowed")
+  length <= most
+}
+
+fn stock_can_be_listed_by_product() -> Bool {
+  tuples = stock(List.filled(20, Store.small) + List.filled(2500, Store.usual) + [Store.complete])
+  by_store = with_high_limit(tuples)
+  by_product = with_high_limit(tuples.sorted_by(keys => keys[1]))
+  is_within(3.0, "stock by product against by store", by_product, by_store)
+    and is_no_longer(479_262, "stock by store", by_store)
+    and is_no_longer(479_262, "stock by product", by_product)
+}
+
 // Rows of thirty keys that have little in common.
 fn sparse(member_count: Int, options: Options) -> Job {
   var rng = random.new(1)
@@ -102,6 +150,7 @@ fn main() -> u8 {
     time_follows_orders(List.filled(8, 2), 128, 0),
     time_follows_orders(List.filled(9, 2), 450, 3),
     time_follows_orders(List.filled(9, 2), 0, 3),
+    stock_can_be_listed_by_product(),
     wide_costs_little("a cube", grid([60, 60, 60], 2000, Options {})),
     wide_costs_little("a cube, with no limit", grid([60, 60, 60], 20_000, unlimited)),
     wide_costs_little("long lines, with no limit", grid([5000, 40], 40_000, unlimited)),
