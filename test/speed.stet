@@ -2,7 +2,7 @@
 // machine's own speed doesn't matter.
 
 import combos { Block, Options }
-import random
+import random { Rng }
 
 const no_limit = 1 << 56
 const unlimited = Options { max_exceptions: no_limit }
@@ -115,6 +115,35 @@ fn stock_can_be_listed_by_product() -> Bool {
     and is_no_longer(479_262, "stock by product", by_product)
 }
 
+// Runs of small and usual stores, and a complete one near the end.
+fn drawn_stores(edit rng: Rng) -> List<Store> {
+  var stores = List.filled(20 + rng.below(40), Store.small)
+  longest_run = 1 << (3 + rng.below(7))
+  while stores.size < 2000 {
+    stores.grow_by(1 + rng.below(longest_run), Store.usual)
+    stores.grow_by(rng.below(4), Store.small)
+  }
+
+  stores.insert(stores.size - rng.below(200), Store.complete)
+  stores
+}
+
+// No way to sort the rows takes much longer than leaving them in no order.
+fn rows_can_be_in_any_order(seed: u64) -> Bool {
+  var rng = random.new(seed)
+  var tuples = stock(drawn_stores(edit rng))
+  by_store = with_high_limit(tuples)
+  by_product = with_high_limit(tuples.sorted_by(keys => keys[1]))
+  rng.shuffle(edit tuples)
+  shuffled = with_high_limit(tuples)
+
+  [("store", by_store), ("product", by_product)].all(((key, job)) => {
+    backward = Job { ..job, tuples: job.tuples.reversed() }
+    is_within(3.0, "stock {seed} by {key} against shuffled", job, shuffled)
+      and is_within(3.0, "stock {seed} backward by {key} against shuffled", backward, shuffled)
+  })
+}
+
 // Rows of thirty keys that have little in common.
 fn sparse(member_count: Int, options: Options) -> Job {
   var rng = random.new(1)
@@ -151,6 +180,8 @@ fn main() -> u8 {
     time_follows_orders(List.filled(9, 2), 450, 3),
     time_follows_orders(List.filled(9, 2), 0, 3),
     stock_can_be_listed_by_product(),
+    rows_can_be_in_any_order(1),
+    rows_can_be_in_any_order(2),
     wide_costs_little("a cube", grid([60, 60, 60], 2000, Options {})),
     wide_costs_little("a cube, with no limit", grid([60, 60, 60], 20_000, unlimited)),
     wide_costs_little("long lines, with no limit", grid([5000, 40], 40_000, unlimited)),
