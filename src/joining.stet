@@ -11,6 +11,13 @@ import ./ids { Id, IdBlock, as_set, has_id }
 // time, and a pair that's missed only leaves the result longer.
 const neighbor_count = 16
 
+// In a sweep, a piece can take in any number of those after it, but only one of those before it.
+// Nearly all blocks are done in this many rounds of forward sweeps. Later rounds sweep back too, or
+// else they could be as many as the pieces.
+const forward_rounds = 4
+
+type Sweep = forward | there_and_back
+
 // A block, with what's needed to compare it quickly. `hashes` has one for each set, and `hash` is
 // all of them combined. The block's exceptions are in no order.
 type Piece { block: IdBlock, tuple_count: Int, hashes: List<u64>, hash: u64 }
@@ -27,17 +34,21 @@ pub fn Joiner.join(self, take blocks: List<IdBlock>) -> List<IdBlock> {
   if blocks.size < 2 { return blocks }
 
   key_count = blocks[0].sets.size
-  var pieces = blocks.map(block => Piece.new(block))
+  var pieces = blocks.map(block => Piece.new(block)), round = 0
   loop {
     decreases pieces.size
 
+    round += 1
+    sweep = if round <= forward_rounds { Sweep.forward } else { Sweep.there_and_back }
     count_before = pieces.size
     has_several =
       List.filled_by(key_count, key => pieces.any(piece => piece.block.sets[key].size > 1))
     for second in 0..key_count {
       for first in 0..second {
         // With one member for both keys, half of a joined block would be exceptions.
-        if has_several[first] or has_several[second] { pieces = @join_along(pieces, first, second) }
+        if has_several[first] or has_several[second] {
+          pieces = @join_along(pieces, first, second, sweep)
+        }
       }
     }
 
@@ -62,29 +73,52 @@ pub fn Joiner.join_all(self, blocks: [IdBlock]) -> IdBlock? {
 
 // Joins pieces that differ along only these two keys. A join of pieces that differed along more
 // would seldom have few enough exceptions.
-fn Joiner.join_along(self, take pieces: List<Piece>, first: Size, second: Size) -> List<Piece> {
+fn Joiner.join_along(
+  self,
+  take pieces: List<Piece>,
+  first: Size,
+  second: Size,
+  sweep: Sweep,
+) -> List<Piece> {
   var groups = Map<u64, List<Piece>>()
   for piece in take pieces {
     groups.get_or_insert(piece.hash ^ piece.hashes[first] ^ piece.hashes[second], []).push(piece)
   }
 
   var joined = List<Piece>()
-  for (_, group) in groups.into_list() { joined.append(@join_group(group, first, second)) }
+  for (_, group) in groups.into_list() { joined.append(@join_group(group, first, second, sweep)) }
   joined
 }
 
-fn Joiner.join_group(self, take group: List<Piece>, first: Size, second: Size) -> List<Piece> {
+fn Joiner.join_group(
+  self,
+  take group: List<Piece>,
+  first: Size,
+  second: Size,
+  sweep: Sweep,
+) -> List<Piece> {
   if group.size <= neighbor_count { return @join_neighbors(group) }
 
   // Sets that are nearly the same usually begin or end alike, so sorting brings them together.
   for key in [first, second] {
     group.sort_by(piece => piece.block.sets[key][..])
-    group = @join_neighbors(group)
+    group = @join_sorted(group, sweep)
     group.sort_by_int(piece => piece.block.sets[key].last() else panic("a set is never empty"))
-    group = @join_neighbors(group)
+    group = @join_sorted(group, sweep)
   }
 
   group
+}
+
+fn Joiner.join_sorted(self, take pieces: List<Piece>, sweep: Sweep) -> List<Piece> {
+  pieces = @join_neighbors(pieces)
+  if sweep is :there_and_back {
+    pieces.reverse()
+    pieces = @join_neighbors(pieces)
+    pieces.reverse()
+  }
+
+  pieces
 }
 
 // Joins each piece to whichever of those just before it saves the most.
