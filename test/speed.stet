@@ -1,8 +1,8 @@
-// Compares the times of folds whose costs should be related. Only ratios are tested, so the
-// machine's own speed doesn't matter.
+// Compares the times of folds whose costs should be related.
 
 import combos { Block, Options }
-import random { Rng }
+import random
+import ./support/timing
 
 const no_limit = 1 << 56
 const unlimited = Options { max_exceptions: no_limit }
@@ -22,21 +22,8 @@ fn Job.fold(self) -> List<Block<Text>> {
   combos.fold(@tuples, @options) catch _ { panic("a grid's rows are even") }
 }
 
-fn seconds(job: Job) -> F64 {
-  start = Clock.monotonic()
-  if job.fold().is_empty() { panic("every job has tuples") }
-  (Clock.monotonic() - start).float_seconds()
-}
-
-// A busy machine can slow either job, so a ratio that's too high is measured again.
 fn is_within(most: F64, name: Str, job: Job, baseline: Job) -> Bool {
-  for _ in 0..3 {
-    ratio = seconds(job) / seconds(baseline)
-    Console.print("{name}: {ratio.to_fixed(1)} times as long, and {most} is allowed")
-    if ratio <= most { return true }
-  }
-
-  false
+  timing.is_within(most, name, () => job.fold(), () => baseline.fold())
 }
 
 // The order in which the caller lists the keys makes little difference.
@@ -68,80 +55,6 @@ fn time_follows_orders(sizes: [Int], gap_count: Int, max_exceptions: Size) -> Bo
   few = grid(sizes, gap_count, Options { max_exceptions, max_orders: 1260 })
   many = Job { ..few, options: Options { max_exceptions, max_orders: 40_320 } }
   is_within(64.0, "32 times the orders of {sizes}, with {gap_count} gaps", many, few)
-}
-
-fn numbers(from: Int, count: Size) -> List<Int> { List.filled_by(count, n => from + n) }
-
-// Each store has the first few of 300 products, the last one, and some others at random.
-table Store | first_count: Size | other_count: Size {
-  small     | 30                | 40
-  usual     | 1                 | 203
-  complete  | 299               | 0
-}
-
-// Lists (store, product) by store. A complete store's block can take in each usual one's, and no
-// two usual ones can be joined.
-fn stock(stores: [Store]) -> List<List<Int>> {
-  var rng = random.new(1), tuples = List<List<Int>>()
-  for number, store in stores {
-    var others = copy numbers(0, 299)[store.first_count..]
-    rng.shuffle(edit others)
-    products = numbers(0, store.first_count) + others[..store.other_count].sorted() + [299]
-    for product in products { tuples.push([number, product]) }
-  }
-
-  tuples
-}
-
-fn with_high_limit(tuples: [List<Int>]) -> Job {
-  Job {
-    tuples: tuples.map(keys => keys.map(key => "{key}")),
-    options: Options { max_exceptions: 1_000_000 },
-  }
-}
-
-fn is_no_longer(most: Int, name: Str, job: Job) -> Bool {
-  length = combos.length(job.fold())
-  Console.print("{name}: a length of {length}, and {most} is allowed")
-  length <= most
-}
-
-fn stock_can_be_listed_by_product() -> Bool {
-  tuples = stock(List.filled(20, Store.small) + List.filled(2500, Store.usual) + [Store.complete])
-  by_store = with_high_limit(tuples)
-  by_product = with_high_limit(tuples.sorted_by(keys => keys[1]))
-  is_within(3.0, "stock by product against by store", by_product, by_store)
-    and is_no_longer(479_262, "stock by store", by_store)
-    and is_no_longer(479_262, "stock by product", by_product)
-}
-
-// Runs of small and usual stores, and a complete one near the end.
-fn drawn_stores(edit rng: Rng) -> List<Store> {
-  var stores = List.filled(20 + rng.below(40), Store.small)
-  longest_run = 1 << (3 + rng.below(7))
-  while stores.size < 2000 {
-    stores.grow_by(1 + rng.below(longest_run), Store.usual)
-    stores.grow_by(rng.below(4), Store.small)
-  }
-
-  stores.insert(stores.size - rng.below(200), Store.complete)
-  stores
-}
-
-// No way to sort the rows takes much longer than leaving them in no order.
-fn rows_can_be_in_any_order(seed: u64) -> Bool {
-  var rng = random.new(seed)
-  var tuples = stock(drawn_stores(edit rng))
-  by_store = with_high_limit(tuples)
-  by_product = with_high_limit(tuples.sorted_by(keys => keys[1]))
-  rng.shuffle(edit tuples)
-  shuffled = with_high_limit(tuples)
-
-  [("store", by_store), ("product", by_product)].all(((key, job)) => {
-    backward = Job { ..job, tuples: job.tuples.reversed() }
-    is_within(3.0, "stock {seed} by {key} against shuffled", job, shuffled)
-      and is_within(3.0, "stock {seed} backward by {key} against shuffled", backward, shuffled)
-  })
 }
 
 // Rows of thirty keys that have little in common.
@@ -179,9 +92,6 @@ fn main() -> u8 {
     time_follows_orders(List.filled(8, 2), 128, 0),
     time_follows_orders(List.filled(9, 2), 450, 3),
     time_follows_orders(List.filled(9, 2), 0, 3),
-    stock_can_be_listed_by_product(),
-    rows_can_be_in_any_order(1),
-    rows_can_be_in_any_order(2),
     wide_costs_little("a cube", grid([60, 60, 60], 2000, Options {})),
     wide_costs_little("a cube, with no limit", grid([60, 60, 60], 20_000, unlimited)),
     wide_costs_little("long lines, with no limit", grid([5000, 40], 40_000, unlimited)),
