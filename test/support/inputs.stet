@@ -14,11 +14,15 @@ pub fn fold(rows: [Row<Text, Int>], options: Options) -> List<Block<Text, Int>> 
   combos.fold_rows(rows, options) catch _ { panic("a script's rows are valid") }
 }
 
-// Each store has a value of its own, and the 841 products (a, b, c, d) in which a or b is 0, and so
-// is c or d. As one block, those have 60 times as many combinations as tuples. `keys_of` gives the
-// keys for a product in a store.
-pub fn paired_options(store_count: Size, keys_of: fn([Int], Int) -> List<Int>) -> Rows {
-  products = Block { sets: List.filled(4, numbers(15)), value: () }.tuples()
+// Each store has a value of its own, and the products (a, b, c, d) in which a or b is 0, and so is
+// c or d. As one block, those have far more combinations than tuples. `keys_of` gives the keys for
+// a product in a store.
+pub fn paired_options(
+  option_count: Size,
+  store_count: Size,
+  keys_of: fn([Int], Int) -> List<Int>,
+) -> Rows {
+  products = Block { sets: List.filled(4, numbers(option_count)), value: () }.tuples()
     .filter(keys => keys[..2].has(0) and keys[2..].has(0))
 
   numbers(store_count)
