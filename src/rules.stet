@@ -3,6 +3,7 @@
 // just the results that break a rule.
 
 import ../combos { Block, Row, WideException, is_combination }
+import ./gaps { Gap }
 import ./sifting
 
 // The blocks stand for these rows, with their values, and for nothing else.
@@ -302,7 +303,7 @@ fn check_holes<K: Key + Copy + Owned, V>(block: Block<K, V>) -> Bool {
 }
 
 // Checks the blocks' wide exceptions. Their single ones have to have passed their own check.
-pub fn check_all_wide<K: Key + Copy + Owned, V: Equal>(
+pub fn check_all_wide<K: Key + Copy + Owned, V: Key + Copy + Owned>(
   blocks: [Block<K, V>],
   values: Map<List<K>, V>,
   are_allowed: Bool,
@@ -312,22 +313,17 @@ pub fn check_all_wide<K: Key + Copy + Owned, V: Equal>(
     == ((are_allowed or have_none_wide(blocks))
       and every block in blocks { has_proper_wide(block) and spares_own_value(block, values) })
 
-  blocks.all(
-    block => block.wide_exceptions.is_empty() or (are_allowed and check_wide(block, values))
-  )
+  blocks.all(block => block.wide_exceptions.is_empty() or (are_allowed and check_wide(block)))
+    and check_own_values(blocks, values)
 }
 
-fn check_wide<K: Key + Copy + Owned, V: Equal>(
-  block: Block<K, V>,
-  values: Map<List<K>, V>,
-) -> Bool {
+fn check_wide<K: Key + Copy + Owned, V>(block: Block<K, V>) -> Bool {
   proved require has_distinct_holes(block)
-  claim result == (has_proper_wide(block) and spares_own_value(block, values))
+  claim result == has_proper_wide(block)
 
   members = block.sets.map(set => Set.of(set))
   block.wide_exceptions.all(wide => check_shape(wide, block.sets, members))
     and check_overlaps(block)
-    and check_own_value(block, members, values)
 }
 
 spec fn spares_own_value<K: Key, V: Equal>(block: Block<K, V>, values: Map<List<K>, V>) -> Bool {
@@ -433,32 +429,94 @@ fn as_all_wide<K: Equal + Copy + Owned, V>(block: Block<K, V>) -> List<WideExcep
     + block.exceptions.map(tuple => WideException<K> { named: tuple.map(member => [member]) })
 }
 
-// Checks that the wide exceptions leave each of the block's combinations that has its value.
-fn check_own_value<K: Key + Copy + Owned, V: Equal>(
-  block: Block<K, V>,
-  members: [Set<K>],
+// Checks that no wide exception takes out a tuple that has its block's value. A value's blocks are
+// checked together, since going through its tuples for each of them would take quadratic time.
+fn check_own_values<K: Key + Copy + Owned, V: Key + Copy + Owned>(
+  blocks: [Block<K, V>],
   values: Map<List<K>, V>,
 ) -> Bool {
-  proved require are_members_of(members, block.sets)
-  claim result == spares_own_value(block, values)
-
-  wide_only = Block { sets: block.sets, wide_exceptions: block.wide_exceptions, value: () }
-  listed = Set.of(wide_only.tuples())
-
-  // Either way is right. A large block may have too many combinations to list, and going through
-  // the rows for each of many small ones would take quadratic time.
-  if combos.combination_count(block.sets) is some(count) and count < values.size / 16 {
-    all = combos.combinations(block.sets)
-    return all.all(tuple => listed.has(tuple) or values.get(tuple) != block.value)
+  proved require every block in blocks {
+    every wide in block.wide_exceptions { is_wide(wide, block.sets) }
   }
 
-  values.all(
-    (tuple, value) => value != block.value or not is_among(members, tuple) or listed.has(tuple)
-  )
+  claim result == every block in blocks { spares_own_value(block, values) }
+
+  wide_blocks = blocks.filter(block => not block.wide_exceptions.is_empty())
+  if wide_blocks.is_empty() { return true }
+
+  tuples = tuples_by_value(values)
+  groups = wide_blocks.group_by(block => block.value)
+  prove every block in blocks {
+    block.wide_exceptions.is_empty() or (wide_blocks.has(block) and groups.has(block.value))
+  }
+
+  for value, group in groups {
+    invariant every block in blocks { _rest.has(block.value) or spares_own_value(block, values) }
+
+    prove group == wide_blocks.filter(block => block.value == value)
+    prove every block in group { blocks.has(block) and block.value == value }
+    prove every block in blocks {
+      block.value != value or block.wide_exceptions.is_empty() or group.has(block)
+    }
+
+    if tuples.get(value) is some(own) and take_out_any(group, own) { return false }
+  }
+
+  true
 }
 
-fn is_among<K: Key>(members: [Set<K>], tuple: [K]) -> Bool {
-  tuple.size == members.size and every key in 0..tuple.size { members[key].has(tuple[key]) }
+fn tuples_by_value<K: Key + Copy + Owned, V: Key + Copy + Owned>(
+  values: Map<List<K>, V>,
+) -> Map<V, List<List<K>>> {
+  claim every value, tuples in result {
+    every tuple in tuples { values.get(tuple) == value }
+  }
+
+  claim every tuple, value in values { result.get(value) is some(tuples) and tuples.has(tuple) }
+
+  var by_value = Map<V, List<List<K>>>()
+  for tuple, value in values { by_value.get_or_insert(value, []).push(tuple) }
+  by_value
+}
+
+fn take_out_any<K: Key + Copy + Owned, V>(blocks: [Block<K, V>], tuples: [List<K>]) -> Bool {
+  proved require every block in blocks {
+    every wide in block.wide_exceptions { is_wide(wide, block.sets) }
+  }
+
+  claim result == any block in blocks {
+    any tuple in tuples { takes_out_widely(block, tuple) }
+  }
+
+  var all = List<Gap<K>>()
+  for at, block in blocks {
+    invariant every tuple: List<K> {
+      (any gap in all { is_combination(gap, tuple) })
+        == any done in blocks[..at] { takes_out_widely(done, tuple) }
+    }
+
+    all.append(gaps_of(block))
+  }
+
+  gaps.have_any(all, tuples)
+}
+
+fn gaps_of<K: Equal + Copy + Owned, V>(block: Block<K, V>) -> List<Gap<K>> {
+  proved require every wide in block.wide_exceptions { is_wide(wide, block.sets) }
+  claim every tuple: List<K> {
+    (any gap in result { is_combination(gap, tuple) }) == takes_out_widely(block, tuple)
+  }
+
+  block.wide_exceptions.map(wide => gap_of(wide, block.sets))
+}
+
+fn gap_of<K: Equal + Copy + Owned>(wide: WideException<K>, sets: [List<K>]) -> Gap<K> {
+  proved require is_wide(wide, sets)
+  claim every tuple: List<K> {
+    is_combination(result, tuple) == (is_combination(sets, tuple) and wide.matches(tuple))
+  }
+
+  List.filled_by(sets.size, key => wide.named[key] else sets[key])
 }
 
 // Checks that the blocks list each of these tuples once, with its value, and list no other.

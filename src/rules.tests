@@ -94,7 +94,7 @@ test "a wide exception is caught if none are allowed" {
 }
 
 test "a wide exception names some but not all members, once each, and is more than one tuple" {
-  expect check_wide(with_wide([[[1], [1, 2]]]), Map()) and check_wide(with_wide([[[1], []]]), Map())
+  expect check_wide(with_wide([[[1], [1, 2]]])) and check_wide(with_wide([[[1], []]]))
 
   improper: List<List<List<Int>>> = [
     [[1], [2]],
@@ -104,26 +104,26 @@ test "a wide exception names some but not all members, once each, and is more th
     [[1, 2]],
     [[1], [1, 2], []],
   ]
-  for sets in improper { expect not check_wide(with_wide([sets]), Map()) }
+  for sets in improper { expect not check_wide(with_wide([sets])) }
 
   empty = WideException<Int> { named: [[1, 2], []] }
-  expect not check_wide(Block { ..with_wide([]), wide_exceptions: [empty] }, Map())
-  expect not check_wide(Block { ..with_wide([[[1], []]]), sets: [[1, 2], [1]] }, Map())
+  expect not check_wide(Block { ..with_wide([]), wide_exceptions: [empty] })
+  expect not check_wide(Block { ..with_wide([[[1], []]]), sets: [[1, 2], [1]] })
 }
 
 test "exceptions may overlap, but one that the others cover is caught" {
-  expect check_wide(with_wide([[[1], [1, 2]], [[1, 2], [1]]]), Map())
-  expect not check_wide(with_wide([[[1], [1, 2]], [[1], [1, 2]]]), Map())
-  expect not check_wide(with_wide([[[1], [1, 2]], [[2], [1, 3]], [[1, 2], [1]]]), Map())
-  expect not check_wide(Block { ..with_wide([[[1], [1, 2]]]), exceptions: [[1, 2]] }, Map())
+  expect check_wide(with_wide([[[1], [1, 2]], [[1, 2], [1]]]))
+  expect not check_wide(with_wide([[[1], [1, 2]], [[1], [1, 2]]]))
+  expect not check_wide(with_wide([[[1], [1, 2]], [[2], [1, 3]], [[1, 2], [1]]]))
+  expect not check_wide(Block { ..with_wide([[[1], [1, 2]]]), exceptions: [[1, 2]] })
 }
 
 test "a wide exception may take out another value, but not its block's own, among few rows or many" {
   var values = Map.of(List.filled_by(each(0, 1000), n => n + 4), n => ([1, n].list(), 0))
   values[[1, 2]] = 9
-  expect check_wide(with_wide([[[1], []]]), values)
+  expect check_all_wide([with_wide([[[1], []]])], values, true)
   values[[1, 2]] = 0
-  expect not check_wide(with_wide([[[1], []]]), values)
+  expect not check_all_wide([with_wide([[[1], []]])], values, true)
 }
 
 test "a member that a wide exception takes back is caught" {
