@@ -1,6 +1,7 @@
 // Giving folded blocks new values.
 
 import combos { Block, Column, Options, Row, length, map_values, whole_number }
+import ./helpers { all_combinations, numbers, tuples }
 
 const sizes: List<Text> = ["XS", "S", "M", "L", "XL"]
 
@@ -171,4 +172,34 @@ test "if no values become one, the tuples are never listed" {
 
   expect map_values(blocks, value => value + 1)
     == blocks.map(block => Block { ..block, value: block.value + 1 })
+}
+
+// Each store has its own price for five sizes by four colors, less the same one combination.
+fn thousand_stores() -> List<Block<Int, Int>> {
+  given = all_combinations([numbers(0, 1000), numbers(0, 5), numbers(0, 4)])
+    .filter(keys => keys[1..] != [4, 3])
+  combos.fold_rows(given.map(keys => Row { keys, value: keys[0] }))
+}
+
+fn sorted_tuples(blocks: [Block<Int, Int>]) -> List<List<Int>> {
+  combos.expand(blocks).map(row => row.keys).sorted()
+}
+
+test "a thousand stores that get one price share their blocks" {
+  before = thousand_stores()
+  expect before.size == 1000 and length(before) == 14_000
+
+  after = map_values(before, _ => 5)
+  expect length(after) <= 2014 and after.all(block => block.wide_exceptions.is_empty())
+  expect sorted_tuples(after) == sorted_tuples(before)
+}
+
+fn ten_triples() -> List<Block<Char, Int>> {
+  given = tuples("000 001 010 011 100 101 111 200 201 211")
+  combos.fold_rows(given.map(keys => Row { keys, value: if keys[0] == '2' { 2 } else { 1 } }))
+}
+
+test "blocks without exceptions are folded again if that's shorter" {
+  expect length(ten_triples()) == 19
+  expect length(map_values(ten_triples(), _ => 1)) <= 17
 }
