@@ -1,6 +1,7 @@
-// The rules, written plainly from the spec. They call nothing of the package's.
+// The rules, written plainly from the spec. They call nothing of the package's, except where a rule
+// is about the length of a new fold.
 
-import combos { Block, Options, Row, WideException }
+import combos { Block, Options, Row, WideException, length }
 
 // Reads tuples such as "ax ay", where each character is a key.
 pub fn tuples(words: Str) -> List<List<Char>> { words.words().map(word => word.char_list()) }
@@ -91,13 +92,36 @@ pub fn expect_mapped(
 
   for value in values {
     own = kept.filter(block => block.value == value)
+    after = mapped.filter(block => block.value == value)
+    old_values = Set.of(folded.map(block => block.value))
+    if old_values.count(old_value => new_values[old_value] == value) == 1 {
+      expect after == own
+      continue
+    }
+
+    own_rows = own
+      .flat_map(block => all_combinations(block.sets).filter(keys => not is_excepted(block, keys)))
+      .map(keys => Row { keys, value })
+    new_fold = combos.fold_rows(own_rows, options_shown_by(folded))
+    expect length(after) <= length(new_fold)
+
     takes_out_own =
       new_rows.any(row => row.value == value and own.any(block => is_excepted(block, row.keys)))
 
-    if not takes_out_own and not has_pair_to_merge(own) {
-      expect mapped.filter(block => block.value == value) == own
-    }
+    if not takes_out_own and not has_pair_to_merge(own) { expect after == own }
   }
+}
+
+// No more exceptions than some block has, and wide ones only if some block has one.
+fn options_shown_by(blocks: [Block<Int, Int>]) -> Options {
+  var options = Options { max_exceptions: 0 }
+  for block in blocks {
+    count = block.exceptions.size + block.wide_exceptions.size
+    if count > options.max_exceptions { options.max_exceptions = count }
+    if block.wide_exceptions.size > 0 { options.wide_exceptions = true }
+  }
+
+  options
 }
 
 fn is_excepted(block: Block<Int, Int>, keys: List<Int>) -> Bool {
