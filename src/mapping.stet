@@ -5,9 +5,8 @@ part of combos
 // Takes the blocks that a fold gave, and returns them with the value that `new_value` gives for
 // each old one. They're grouped by their new values, in the order in which those first appear.
 //
-// Each block keeps its sets and exceptions, unless several values become one whose blocks break a
-// rule that a fold's keep: two of them could be merged, or an exception takes out a tuple with its
-// block's own value. That value's tuples are then folded again.
+// A value that comes from just one old value keeps its blocks. Where several become one, their
+// tuples are folded again, and the old blocks only stay if they keep every rule and are no longer.
 pub fn map_values<K: Key + Copy + Owned, V: Equal + Copy + Owned, W: Key + Copy + Owned>(
   blocks: [Block<K, V>],
   new_value: fn(V) -> W,
@@ -82,9 +81,17 @@ fn map_group<K: Key + Copy + Owned, V: Equal, W: Key + Copy + Owned>(
   kept = with_value(group, value)
   if group.all(block => block.value == group[0].value) { return kept }
 
-  (if fit_together(kept, options) { kept } else { refold(kept, options) }) catch _ {
-    panic("a fold's blocks all have the same number of keys")
-  }
+  shortened(kept, options) catch _ { panic("a fold's blocks all have the same number of keys") }
+}
+
+// Returns a new fold of these blocks of one value, unless they keep the rules and are no longer.
+fn shortened<K: Key + Copy + Owned, V: Key + Copy + Owned>(
+  blocks: [Block<K, V>],
+  options: Options,
+) -> List<Block<K, V>> {
+  folded = refold(blocks, options)
+  if length(blocks) <= length(folded) and fit_together(blocks, options) { return blocks }
+  folded
 }
 
 // Says whether blocks of one value are fully merged, and no exception takes out one of their

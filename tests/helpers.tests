@@ -108,7 +108,9 @@ pub fn expect_mapped(
     takes_out_own =
       new_rows.any(row => row.value == value and own.any(block => is_excepted(block, row.keys)))
 
-    if not takes_out_own and not has_pair_to_merge(own) { expect after == own }
+    if not takes_out_own and not has_pair_to_merge(own) and length(own) <= length(new_fold) {
+      expect after == own
+    }
   }
 }
 

@@ -145,10 +145,10 @@ test "a wide exception gives back the tuples that get the block's own value" {
     == ["20: size S..L; color red, blue, pink; warehouse 1..5; except (L, pink, 3..5)"]
 }
 
-test "blocks that come to share a value and break no rule are kept, though a fold is shorter" {
+test "blocks that come to share a value and break no rule give way to a shorter fold" {
   expect lines(map_values(price_list(), price => if price == 24 { 20 } else { price })) == [
-    "20: size XS..L; color red, green, blue, black; warehouse 1..10; except (M, green, 7)",
-    "20: size XL; color red, green, blue, black; warehouse 1..8",
+    "20: size XS..L; color red, green, blue, black; warehouse 9, 10",
+    "20: size XS..XL; color red, green, blue, black; warehouse 1..8; except (M, green, 7)",
     "9: size M; color green; warehouse 7",
     "27: size XL; color red, green, blue, black; warehouse 9, 10",
   ]

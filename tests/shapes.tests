@@ -111,7 +111,7 @@ test "tangles of several values get an answer, with up to 12 keys" (seed: u64) {
   expect_answers(edit rng, tangle(edit rng, key_count, value_count))
 }
 
-test "new values keep the rules, and change no block unless a rule needs it" {
+test "new values keep the rules, and change blocks only for a rule or a shorter result" {
   var rng = random.new(each(0..400))
   key_count = 1 + rng.below(5)
   values = match each(0..3) {
