@@ -1,6 +1,7 @@
 // Giving folded blocks new values.
 
 import combos { Block, Column, Options, Row, length, map_values, whole_number }
+import random
 import ./helpers { all_combinations, numbers, tuples }
 
 const sizes: List<Text> = ["XS", "S", "M", "L", "XL"]
@@ -202,4 +203,27 @@ fn ten_triples() -> List<Block<Char, Int>> {
 test "blocks without exceptions are folded again if that's shorter" {
   expect length(ten_triples()) == 19
   expect length(map_values(ten_triples(), _ => 1)) <= 17
+}
+
+// Folds some grids, each of which has a value of its own.
+fn priced_apart(grids: [List<List<Int>>]) -> List<Block<Int, Int>> {
+  combos.fold_rows(
+    numbers(0, grids.size)
+      .flat_map(value => all_combinations(grids[value]).map(keys => Row { keys, value }))
+  )
+}
+
+test "two stray rows are joined, and the other blocks keep their sets" {
+  before = priced_apart([
+    [[2, 3], [5, 6], numbers(2, 5)],
+    [[4, 5, 6], numbers(1, 6), numbers(1, 5)],
+    [[3, 4, 5], numbers(1, 4), [6]],
+    [[8], [8], [8]],
+    [[8], [8], [9]],
+  ])
+
+  after = map_values(before, _ => 1)
+  expect sorted_tuples(before).size == 124 and length(before) == 42 and length(after) <= 39
+  expect after.map(block => block.sets)
+    == before[..3].map(block => block.sets) + [[[8], [8], [8, 9]]]
 }
