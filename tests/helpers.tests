@@ -108,9 +108,10 @@ pub fn expect_mapped(
     takes_out_own =
       new_rows.any(row => row.value == value and own.any(block => is_excepted(block, row.keys)))
 
-    if not takes_out_own and not has_pair_to_merge(own) and length(own) <= length(new_fold) {
-      expect after == own
-    }
+    if takes_out_own { continue }
+
+    expect length(after) <= length(own)
+    if not has_pair_to_merge(own) and length(own) <= length(new_fold) { expect after == own }
   }
 }
 

@@ -93,6 +93,24 @@ fn notched(edit rng: Rng, key_count: Size) -> Map<List<Int>, Int> {
   values
 }
 
+// Grids that share members but no tuples, each cut in two values. A fold that doesn't know where
+// they came from tends to cut them up further.
+fn interlocked(edit rng: Rng, key_count: Size) -> Map<List<Int>, Int> {
+  var values = Map<List<Int>, Int>()
+  for _ in 0..6 {
+    sets = List.filled_by(key_count, _ => numbers(rng.below(4), 1 + rng.below(3)))
+    grid = all_combinations(sets)
+    if grid.any(keys => values.has(keys)) { continue }
+
+    (key, first, rest) = (rng.below(key_count), rng.below(5), rng.below(5))
+    for keys in grid {
+      values[keys] = if keys[key] == sets[key][0] { first } else { rest }
+    }
+  }
+
+  values
+}
+
 test "grids with large gaps get an answer" (seed: u64) {
   var rng = random.new(seed)
   key_count = 2 + rng.below(4)
@@ -114,9 +132,10 @@ test "tangles of several values get an answer, with up to 12 keys" (seed: u64) {
 test "new values keep the rules, and change blocks only for a rule or a shorter result" {
   var rng = random.new(each(0..400))
   key_count = 1 + rng.below(5)
-  values = match each(0..3) {
+  values = match each(0..4) {
     0 => notched(edit rng, key_count)
     1 => patches(edit rng, key_count)
+    2 => interlocked(edit rng, key_count)
     else => tangle(edit rng, key_count, 5)
   }
 
