@@ -9,6 +9,7 @@ import ./src/input
 import ./src/rules
 import ./src/search
 import ./src/sifting
+import ./src/uniting
 
 pub type UnevenRow = input.UnevenRow
 pub type Conflict = input.Conflict
@@ -78,6 +79,16 @@ pub fn fold_rows<K: Key + Copy + Owned, V: Key + Copy + Owned>(
 
   values = input.values_by_tuple(rows)
   blocks = search.find_blocks(values, options)
+  enforce_rules(blocks, values, options)
+  blocks
+}
+
+// Panics unless the blocks that a search found keep every rule.
+fn enforce_rules<K: Key + Copy + Owned, V: Key + Copy + Owned>(
+  blocks: [Block<K, V>],
+  values: Map<List<K>, V>,
+  options: Options,
+) {
   if not rules.check_tuples(blocks, values) { panic("the blocks don't match the rows") }
   if not rules.check_merged(blocks) { panic("two blocks should have been merged") }
   if not rules.check_exceptions(blocks, values, options.max_exceptions) {
@@ -89,8 +100,6 @@ pub fn fold_rows<K: Key + Copy + Owned, V: Key + Copy + Owned>(
   }
 
   if not blocks.all(block => rules.check_members(block)) { panic("a block has an unused member") }
-
-  blocks
 }
 
 // Folds the caller's own items. Each function in `keys` reads one key of an item, and `value_of`

@@ -5,8 +5,9 @@ part of combos
 // Takes the blocks that a fold gave, and returns them with the value that `new_value` gives for
 // each old one. They're grouped by their new values, in the order in which those first appear.
 //
-// A value that comes from just one old value keeps its blocks. Where several become one, their
-// tuples are folded again, and the old blocks only stay if they keep every rule and are no longer.
+// A value that comes from just one old value keeps its blocks. Where several become one, any of
+// their blocks that can be merged are. A new fold of their tuples takes their place if it's
+// shorter, or if one of their exceptions would take out a tuple with its block's own value.
 pub fn map_values<K: Key + Copy + Owned, V: Equal + Copy + Owned, W: Key + Copy + Owned>(
   blocks: [Block<K, V>],
   new_value: fn(V) -> W,
@@ -81,62 +82,45 @@ fn map_group<K: Key + Copy + Owned, V: Equal, W: Key + Copy + Owned>(
   kept = with_value(group, value)
   if group.all(block => block.value == group[0].value) { return kept }
 
-  shortened(kept, options) catch _ { panic("a fold's blocks all have the same number of keys") }
+  shortened(kept, options)
 }
 
-// Returns a new fold of these blocks of one value, unless they keep the rules and are no longer.
+// Takes blocks of one value, and returns them merged or a new fold of their tuples, whichever is
+// shorter and keeps the rules. This doesn't call `fold_rows`, since checking the rules can be half
+// of a fold's time, and only the blocks that are returned have to pass.
 fn shortened<K: Key + Copy + Owned, V: Key + Copy + Owned>(
   blocks: [Block<K, V>],
   options: Options,
 ) -> List<Block<K, V>> {
-  folded = refold(blocks, options)
-  if length(blocks) <= length(folded) and fit_together(blocks, options) { return blocks }
+  rows = expand(blocks)
+  values = input.values_by_tuple(rows) catch _ {
+    panic("a fold's blocks all have the same number of keys")
+  }
+
+  folded = search.find_blocks(values, options)
+  united = uniting.unite(blocks)
+  if length(united) > length(blocks) { panic("merging made the blocks longer") }
+
+  if length(united) <= length(folded) {
+    own = strictest_options(blocks)
+    if are_sound(united, values, own) and rules.check_merged(united) { return united }
+    if are_sound(blocks, values, own) { panic("the merged blocks break a rule") }
+  }
+
+  enforce_rules(folded, values, options)
   folded
 }
 
-// Says whether blocks of one value are fully merged, and no exception takes out one of their
-// tuples.
-fn fit_together<K: Key + Copy + Owned, V: Key + Copy + Owned>(
+// Says whether the blocks keep every rule, apart from being fully merged.
+fn are_sound<K: Key + Copy + Owned, V: Key + Copy + Owned>(
   blocks: [Block<K, V>],
+  values: Map<List<K>, V>,
   options: Options,
 ) -> Bool {
-  claim if succeeds {
-    result
-      == (rules.are_fully_merged(blocks)
-        and rules.need_their_exceptions(blocks)
-        and keep_options(blocks, options))
-  }
-
-  if not rules.check_merged(blocks) { return false }
-  if not blocks.any(block => block.has_exceptions()) { return true }
-
-  rows = expand(blocks)
-  values = input.values_by_tuple(rows)
-  proof rules.rows_and_tuples(blocks, rows)
   rules.check_exceptions(blocks, values, options.max_exceptions)
     and rules.check_all_wide(blocks, values, options.wide_exceptions)
-}
-
-fn refold<K: Key + Copy + Owned, V: Key + Copy + Owned>(
-  blocks: [Block<K, V>],
-  options: Options,
-) -> List<Block<K, V>> {
-  claim if succeeds {
-    rules.are_as_folded(result) and keep_options(result, options)
-  }
-
-  claim if succeeds { have_same_tuples(result, blocks) }
-  claim if succeeds {
-    every block in result {
-      any other in blocks { other.value == block.value }
-    }
-  }
-
-  rows = expand(blocks)
-  folded = fold_rows(rows, options)
-  proof rules.rows_and_tuples(blocks, rows)
-  proof rules.rows_and_tuples(folded, rows)
-  folded
+    and rules.check_tuples(blocks, values)
+    and blocks.all(block => rules.check_members(block))
 }
 
 fn with_value<K: Key + Copy + Owned, V: Equal, W: Equal + Copy + Owned>(
