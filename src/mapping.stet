@@ -8,9 +8,13 @@ part of combos
 // A value that comes from just one old value keeps its blocks. Where several become one, any of
 // their blocks that can be merged are. A new fold of their tuples takes their place if it's
 // shorter, or if one of their exceptions would take out a tuple with its block's own value.
+//
+// `options` only govern those new folds. Without them, a new fold follows the default number of
+// orders, and may have as many exceptions as some old block has, and wide ones if some block does.
 pub fn map_values<K: Key + Copy + Owned, V: Equal + Copy + Owned, W: Key + Copy + Owned>(
   blocks: [Block<K, V>],
   new_value: fn(V) -> W,
+  options: Options? = none,
 ) -> List<Block<K, W>> {
   claim every row: Row<K, W> {
     (any block in result { block.has(row.keys) and block.value == row.value })
@@ -18,12 +22,18 @@ pub fn map_values<K: Key + Copy + Owned, V: Equal + Copy + Owned, W: Key + Copy 
   }
 
   claim if rules.are_as_folded(blocks) { rules.are_as_folded(result) }
-  claim if rules.have_none_wide(blocks) { rules.have_none_wide(result) }
-  claim every limit: Size {
-    if rules.keep_limit(blocks, limit) { rules.keep_limit(result, limit) }
+  claim if rules.have_none_wide(blocks) and options?.wide_exceptions != true {
+    rules.have_none_wide(result)
   }
 
-  options = strictest_options(blocks)
+  claim every limit: Size {
+    if rules.keep_limit(blocks, limit) and (options?.max_exceptions else 0) <= limit {
+      rules.keep_limit(result, limit)
+    }
+  }
+
+  strictest = strictest_options(blocks)
+  fold_options = options else strictest
   groups = blocks.group_by(block => new_value(block.value))
   prove every block in blocks { groups.has(new_value(block.value)) }
   var mapped = List<Block<K, W>>()
@@ -35,11 +45,13 @@ pub fn map_values<K: Key + Copy + Owned, V: Equal + Copy + Owned, W: Key + Copy 
     }
 
     invariant if rules.are_as_folded(blocks) { rules.are_as_folded(mapped) }
-    invariant keep_options(mapped, options)
+    invariant keep_either(mapped, strictest, fold_options)
 
     prove group == blocks.filter(block => new_value(block.value) == value)
     prove every block in group { blocks.has(block) and new_value(block.value) == value }
-    more = map_group(group, value, options)
+    more = map_group(group, value, fold_options)
+    prove keep_options(group, strictest)
+    prove keep_either(more, strictest, fold_options)
     prove every block in more { comes_from(block, blocks, new_value) }
     prove every block in group { is_held_by(block, mapped + more, value) }
     prove if rules.are_as_folded(blocks) { rules.are_as_folded(mapped + more) } by {
@@ -77,7 +89,9 @@ fn map_group<K: Key + Copy + Owned, V: Equal, W: Key + Copy + Owned>(
   claim every block in result { block.value == value }
   claim have_same_tuples(result, group)
   claim if rules.are_as_folded(group) { rules.are_as_folded(result) }
-  claim if keep_options(group, options) { keep_options(result, options) }
+  claim every allowed: Options {
+    if keep_options(group, allowed) { keep_either(result, allowed, options) }
+  }
 
   kept = with_value(group, value)
   if group.all(block => block.value == group[0].value) { return kept }
@@ -92,11 +106,22 @@ fn shortened<K: Key + Copy + Owned, V: Key + Copy + Owned>(
   blocks: [Block<K, V>],
   options: Options,
 ) -> List<Block<K, V>> {
-  rows = expand(blocks)
-  values = input.values_by_tuple(rows) catch _ {
-    panic("a fold's blocks all have the same number of keys")
+  claim rules.are_as_folded(result)
+  claim have_same_tuples(result, blocks)
+  claim every block in result {
+    any other in blocks { other.value == block.value }
   }
 
+  claim every allowed: Options {
+    if keep_options(blocks, allowed) { keep_either(result, allowed, options) }
+  }
+
+  claim if only_need_merging(blocks) { rules.total_size(result) <= rules.total_size(blocks) }
+  claim if fold_rows(expand(blocks), options) returns new_fold {
+    rules.total_size(result) <= rules.total_size(new_fold)
+  }
+
+  values = values_of(blocks)
   folded = search.find_blocks(values, options)
   united = uniting.unite(blocks)
   if length(united) > length(blocks) { panic("merging made the blocks longer") }
@@ -108,7 +133,18 @@ fn shortened<K: Key + Copy + Owned, V: Key + Copy + Owned>(
   }
 
   enforce_rules(folded, values, options)
+  prove rules.match_values(folded, values) and rules.are_as_folded(folded)
   folded
+}
+
+fn values_of<K: Key + Copy + Owned, V: Key + Copy + Owned>(
+  blocks: [Block<K, V>],
+) -> Map<List<K>, V> {
+  claim rules.match_values(blocks, result)
+
+  rows = expand(blocks)
+  proof rules.rows_and_tuples(blocks, rows)
+  input.values_by_tuple(rows) catch _ { panic("a fold's blocks all have the same number of keys") }
 }
 
 // Says whether the blocks keep every rule, apart from being fully merged.
@@ -117,6 +153,11 @@ fn are_sound<K: Key + Copy + Owned, V: Key + Copy + Owned>(
   values: Map<List<K>, V>,
   options: Options,
 ) -> Bool {
+  claim result
+    == (rules.match_values(blocks, values)
+      and only_need_merging(blocks)
+      and keep_options(blocks, options))
+
   rules.check_exceptions(blocks, values, options.max_exceptions)
     and rules.check_all_wide(blocks, values, options.wide_exceptions)
     and rules.check_tuples(blocks, values)
@@ -150,6 +191,21 @@ spec fn is_same_shape<K: Equal, V, W>(a: Block<K, V>, b: Block<K, W>) -> Bool {
 spec fn keep_options<K, V>(blocks: [Block<K, V>], options: Options) -> Bool {
   rules.keep_limit(blocks, options.max_exceptions)
     and (options.wide_exceptions or rules.have_none_wide(blocks))
+}
+
+// The blocks have no more exceptions than the higher limit, and no wide ones unless either allows
+// them.
+spec fn keep_either<K, V>(blocks: [Block<K, V>], a: Options, b: Options) -> Bool {
+  rules.keep_limit(blocks, max(a.max_exceptions, b.max_exceptions))
+    and (a.wide_exceptions or b.wide_exceptions or rules.have_none_wide(blocks))
+}
+
+// `are_as_folded`, apart from being fully merged.
+spec fn only_need_merging<K: Key + Copy + Owned, V: Equal>(blocks: [Block<K, V>]) -> Bool {
+  rules.never_overlap(blocks)
+    and rules.never_repeat(blocks)
+    and rules.need_their_exceptions(blocks)
+    and rules.need_every_member(blocks)
 }
 
 spec fn have_same_tuples<K: Equal, V, W>(a: [Block<K, V>], b: [Block<K, W>]) -> Bool {

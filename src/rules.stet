@@ -548,7 +548,7 @@ pub fn check_tuples<K: Key + Copy + Owned, V: Equal>(
 }
 
 // Each block's tuples have its value in the map, and each of the map's tuples is in a block.
-spec fn match_values<K: Key, V: Equal>(blocks: [Block<K, V>], values: Map<List<K>, V>) -> Bool {
+pub spec fn match_values<K: Key, V: Equal>(blocks: [Block<K, V>], values: Map<List<K>, V>) -> Bool {
   (every block in blocks {
     every tuple: List<K> {
       if block.has(tuple) { values.get(tuple) == block.value }

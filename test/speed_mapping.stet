@@ -13,7 +13,7 @@ fn one_price_costs_little(name: Str, blocks: [Block<Text, Int>], options: Option
   timing.is_within(
     2.5,
     name,
-    () => combos.map_values(blocks, _ => 20),
+    () => combos.map_values(blocks, _ => 20, options),
     () => {
       var rows = combos.expand(blocks)
       for edit changed in rows { changed.value = 20 }

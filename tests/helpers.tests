@@ -66,8 +66,12 @@ fn expect_rules_in_any_order(rows: [Row<Int, Int>], folded: [Block<Int, Int>], o
   expect not has_pair_to_merge(folded)
 }
 
+fn is_plain(block: Block<Int, Int>) -> Bool {
+  block.exceptions.is_empty() and block.wide_exceptions.is_empty()
+}
+
 fn has_pair_to_merge(blocks: [Block<Int, Int>]) -> Bool {
-  plain = blocks.filter(block => block.exceptions.is_empty() and block.wide_exceptions.is_empty())
+  plain = blocks.filter(is_plain)
   for at, a in plain {
     if plain[..at].any(b => a.value == b.value and differing_keys(a, b) <= 1) { return true }
   }
@@ -81,10 +85,15 @@ pub fn expect_mapped(
   folded: [Block<Int, Int>],
   options: Options,
   new_values: [Int],
+  new_options: Options?,
   mapped: [Block<Int, Int>],
 ) {
   new_rows = rows.map(row => Row { keys: row.keys, value: new_values[row.value] })
-  expect_rules_in_any_order(new_rows, mapped, options)
+  fold_options = new_options else options_shown_by(folded)
+  expect_rules_in_any_order(new_rows, mapped, Options {
+    max_exceptions: max(options.max_exceptions, fold_options.max_exceptions),
+    wide_exceptions: options.wide_exceptions or fold_options.wide_exceptions,
+  })
 
   kept = folded.map(block => Block { ..block, value: new_values[block.value] })
   values = Set.of(kept.map(block => block.value)).keys()
@@ -102,8 +111,9 @@ pub fn expect_mapped(
     own_rows = own
       .flat_map(block => all_combinations(block.sets).filter(keys => not is_excepted(block, keys)))
       .map(keys => Row { keys, value })
-    new_fold = combos.fold_rows(own_rows, options_shown_by(folded))
+    new_fold = combos.fold_rows(own_rows, fold_options)
     expect length(after) <= length(new_fold)
+    expect after == new_fold or after.all(block => own.has(block) or is_plain(block))
 
     takes_out_own =
       new_rows.any(row => row.value == value and own.any(block => is_excepted(block, row.keys)))

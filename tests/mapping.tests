@@ -227,3 +227,21 @@ test "two stray rows are joined, and the other blocks keep their sets" {
   expect after.map(block => block.sets)
     == before[..3].map(block => block.sets) + [[[8], [8], [8, 9]]]
 }
+
+test "options may allow a new fold more than the old blocks had" {
+  before = thousand_stores()
+  after = map_values(before, _ => 5, Options { wide_exceptions: true })
+  expect after.size == 1 and length(after) == 1012
+  expect sorted_tuples(after) == sorted_tuples(before)
+  expect length(map_values(ten_triples(), _ => 1, Options {})) <= 14
+}
+
+test "options don't touch the blocks that stay" {
+  strict = Options { max_exceptions: 0 }
+  expect lines(map_values(price_list(), price => price + 1, strict))
+    == price_list_at([21, 10, 25, 28])
+
+  stray: Block<Text, Int> = Block { sets: [["XL"], ["grey"], ["9"]], value: 20 }
+  kept = [scarce_pink()[0], stray]
+  expect map_values([kept[0], Block { ..stray, value: 30 }], _ => 20, strict) == kept
+}

@@ -146,7 +146,16 @@ test "new values keep the rules, and change blocks only for a rule or a shorter 
   for value_count in [1, 2, 5] {
     new_values = List.filled_by(5, _ => Int(rng.below(value_count)))
     mapped = combos.map_values(folded, value => new_values[value])
-    expect_mapped(rows, folded, options, new_values, mapped)
+    expect_mapped(rows, folded, options, new_values, none, mapped)
+
+    new_options = Options {
+      max_exceptions: rng.below(5),
+      max_orders: [1, 24][rng.below(2)],
+      wide_exceptions: rng.below(2) == 0,
+    }
+
+    with_options = combos.map_values(folded, value => new_values[value], new_options)
+    expect_mapped(rows, folded, options, new_values, new_options, with_options)
   }
 }
 
