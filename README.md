@@ -108,9 +108,11 @@ fn main() {
     regular: size S..L; color red
     sale: size S; color blue
 
-Blocks come grouped by their new values, in the order in which those first appear, and otherwise keep their order, their sets and their exceptions. If no two values become one, the time goes by the blocks' length, however many tuples they stand for.
+Blocks come grouped by their new values, in the order in which those first appear. A value that comes from just one old value keeps its blocks, in a time that goes by their length, however many tuples they stand for.
 
-Where several values become one, as 20 and 24 do above, their blocks may break a rule that a fold's always keep: two could be merged, or an exception takes out a tuple that now has its block's own value. All of that value's tuples are then folded again, which takes as long as any fold of them, and may give longer blocks than they had. None gets more exceptions than some block that you passed has, or a wide one unless you passed one. If they break neither rule, they're kept, even where a new fold would be shorter. Finding that out lists their tuples, if any of them has an exception.
+Where several values become one, as 20 and 24 do above, any of their blocks that have no exceptions and differ along just one key are merged, and the rest stay as they were. Their tuples are also folded again, and that fold is used if it's shorter. It's always used if an old exception would take out a tuple that now has its block's own value, and only then can the result be longer than the blocks that you passed. All this takes at most about twice as long as expanding and folding again with the same options.
+
+An `Options` as the last argument governs those new folds, as in `map_values(blocks, _ => 20, Options { max_orders: 1 })`. Old blocks that stay may have more exceptions than it allows, or wide ones. Leaving it out isn't the same as passing `Options {}`: a new fold then gets no more exceptions in a block than some block that you passed has, and wide ones only if you passed one.
 
 **Ranges.** `Column.plain(name)` writes every member out. `Column.listed(name, scale)` takes all of a key's members in order, and `Column.numbered(name, position_of)` takes a function that gives a member's position, such as `combos.whole_number` for digits in a Text. Give each member its own position, or a range will seem to have all those that share one. Both show three or more consecutive members as `first..last`, which includes both ends.
 
@@ -131,7 +133,8 @@ Where several values become one, as 20 and 24 do above, their blocks may break a
 - `fold_rows`, which the other folds call, never gives a longer result than it would with `max_exceptions: 0` and the same `max_orders`. No other two limits are compared.
 - `fold_rows` with wide exceptions gives each value blocks that are shorter than without them and the other options alike, or exactly the same.
 - `map_values` returns blocks for exactly the tuples that it was given, each with your function's value for its old one.
-- If you give `map_values` a fold's blocks, its result keeps the rules under "Checked on every fold", with that fold's limit and its choice about wide exceptions. Where it folds a value again, those rules are checked as in any fold. The two promises about length don't carry over: if values become one, the result can be longer than if you had folded with `max_exceptions: 0`, and several times as long as the blocks that you passed.
+- If you give `map_values` a fold's blocks, its result keeps the rules under "Checked on every fold". No block has more exceptions, or wide ones, unless that fold's options or this call's allow it. Where values become one, those rules are checked on every call, as in a fold.
+- The step that chooses the blocks for values that became one never returns longer ones than `fold_rows` gives for their tuples. Nor are they longer than the old ones, if those break no rule but the one about merging. That merging doesn't lengthen them is checked on every call, and that `map_values` gives this step the right blocks and options is only tested.
 - `expand` and `tuples` list just the tuples that `has` accepts. Expanding a fold's result gives back its rows, once each.
 - `runs` has every member of the set and no other, and no run skips a position.
 - The ranges and single members that `describe` chooses for a set stand for all of its members, and for nothing else on the key's scale. With `Column.numbered`, a range can take in more if your function gives two members one position, which `whole_number` never does. Writing the line's text is only tested.
@@ -143,9 +146,9 @@ The proofs are checked for keys of Text or Int. Where a call takes a function, a
 - That the result is as short as the best order's for up to four keys, and that exceptions aren't used when they'd only tie.
 - That the one block with wide exceptions is found whenever it's promised above, and that they're used where a value needs several blocks.
 - That `has` reads a wide exception as it's described above. The other proofs take `has` as what a block means.
-- That `map_values` returns for any fold's blocks, groups them in order, and changes only their values unless a rule needs more. Adding one to a million rows' values takes under a hundredth of their fold's time.
+- That `map_values` returns for any fold's blocks, groups them in order, and changes only their values unless a rule needs more or a new fold is shorter. Making all values one takes at most 2.5 times as long as expanding and folding again, for 13 inputs. Adding one to a million rows' values takes under a hundredth of their fold's time.
 - The order of values and of members, in a wide exception too, and that a failure names the first row at fault.
 - That `runs` lists each member once, in the scale's order, and makes each run as long as it can.
 - That `Column.listed` keeps your scale's order, and the text that `describe` writes. Whole lines are read back, with all three kinds of column, quoted names and members, and both kinds of exception.
 - That this page's programs build with no warning, and print what's shown.
-- That a fold's time grows about in step with its rows and with `max_orders`, and hardly depends on which key comes first, and that wide exceptions at most triple it, for seven shapes of input.
+- That a fold's time grows about in step with its rows and with `max_orders`, and hardly depends on which key comes first, and that wide exceptions at most triple it, for twelve shapes of input. With a high limit, the order of the rows at most triples it, for three lists of stores and their products.
