@@ -128,12 +128,17 @@ fn shortened<K: Key + Copy + Owned, V: Key + Copy + Owned>(
 
   if length(united) <= length(folded) {
     own = strictest_options(blocks)
-    if are_sound(united, values, own) and rules.check_merged(united) { return united }
+    if are_sound(united, values, own) and rules.check_merged(united) {
+      proof no_new_values(united, blocks, values)
+      return united
+    }
+
     if are_sound(blocks, values, own) { panic("the merged blocks break a rule") }
   }
 
   enforce_rules(folded, values, options)
   prove rules.match_values(folded, values) and rules.are_as_folded(folded)
+  proof no_new_values(folded, blocks, values)
   folded
 }
 
@@ -237,6 +242,26 @@ spec fn is_held_by<K: Equal, V, W: Equal>(
     if block.has(tuple) {
       any holder in mapped { holder.has(tuple) and holder.value == value }
     }
+  }
+}
+
+proof fn no_new_values<K: Key + Copy + Owned, V: Key + Copy + Owned>(
+  made: [Block<K, V>],
+  blocks: [Block<K, V>],
+  values: Map<List<K>, V>,
+) {
+  require rules.match_values(made, values), rules.match_values(blocks, values)
+  require rules.need_every_member(made)
+  claim every block in made {
+    any other in blocks { other.value == block.value }
+  }
+
+  prove every _, value in values {
+    any other in blocks { other.value == value }
+  }
+
+  prove every block in made {
+    any tuple: List<K> { block.has(tuple) and values.get(tuple) == block.value }
   }
 }
 
