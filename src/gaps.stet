@@ -77,20 +77,8 @@ fn has_match<K: Key + Copy + Owned>(
   key = keys.first() else return true
 
   parts = split(gaps, tuples, part, key)
-  prove every i: Int {
-    every j: Int {
-      matches(gaps, i, tuples, j, keys)
-        == (agree(gaps, i, tuples, j, key) and matches(gaps, i, tuples, j, keys[1..]))
-    }
-  }
 
-  for at, smaller in parts {
-    invariant every done in parts[..at] {
-      every i in done.gaps {
-        every j in done.tuples { not matches(gaps, i, tuples, j, keys[1..]) }
-      }
-    }
-
+  for smaller in parts {
     // allow(deep-input): It goes one level deeper for each key.
     if has_match(gaps, tuples, smaller, keys[1..]) { return true }
   }

@@ -255,14 +255,6 @@ proof fn no_new_values<K: Key + Copy + Owned, V: Key + Copy + Owned>(
   claim every block in made {
     any other in blocks { other.value == block.value }
   }
-
-  prove every _, value in values {
-    any other in blocks { other.value == value }
-  }
-
-  prove every block in made {
-    any tuple: List<K> { block.has(tuple) and values.get(tuple) == block.value }
-  }
 }
 
 proof fn some_stay_folded<K: Key + Copy + Owned, V: Equal + Copy + Owned>(

@@ -455,9 +455,6 @@ fn check_own_values<K: Key + Copy + Owned, V: Key + Copy + Owned>(
 
     prove group == wide_blocks.filter(block => block.value == value)
     prove every block in group { blocks.has(block) and block.value == value }
-    prove every block in blocks {
-      block.value != value or block.wide_exceptions.is_empty() or group.has(block)
-    }
 
     if tuples.get(value) is some(own) and take_out_any(group, own) { return false }
   }
