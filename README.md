@@ -42,9 +42,9 @@ fn main() {
 
 Keys and values can be of any type that can be a Map's key. All of a call's keys have one type, so to mix types, use Text or a variant such as `color(Text) | warehouse(Int)`. Make the variant `Shown`, or `describe` will write `"warehouse(4)"` where you want `4`.
 
-A repeated row counts once. Folding fails with `UnevenRow` if the rows don't all have the same number of keys, and with `Conflict` if two have the same keys and different values.
+A repeated row counts once. Folding fails with `UnevenRow` if the rows don't all have the same number of keys, and with `Conflict` if two have the same keys and different values. If you mean both values, make the value one more key.
 
-**Options.** Each fold takes an `Options` as its last argument. `max_exceptions` is the most that one block may have, and is 3 unless you set it. With 0 there are none. No limit gives a longer result than 0 does, but a higher limit can give a longer one than a lower limit, even several times as long. `max_orders` is how many key orders are followed at once. The default, 24, covers every order of four keys, and with more keys the most promising ones are followed. The result is the shortest that was found, and a shorter one may exist.
+**Options.** Each fold takes an `Options` as its last argument. `max_exceptions` is the most that one block may have, and is 3 unless you set it. With 0 there are none, and they aren't used where they'd only tie with the best result that has none. No limit gives a longer result than 0 does, but a higher limit can give a longer one than a lower limit, even several times as long. `max_orders` is how many key orders are followed at once. The default, 24, covers every order of four keys, and with more keys the most promising ones are followed. The result is the shortest that was found, and a shorter one may exist. A stray row may keep a grid from becoming one block.
 
 **Wide exceptions.** With `wide_exceptions: true`, which is off by default, one exception can take out many combinations. Here pink isn't made in L, and warehouses 1 to 3 have no blue in S or M:
 
@@ -112,7 +112,7 @@ Blocks come grouped by their new values, in the order in which those first appea
 
 Where several values become one, as 20 and 24 do above, any of their blocks that have no exceptions and differ along just one key are merged, and the rest stay as they were. Their tuples are also folded again, and that fold is used if it's shorter. It's always used if an old exception would take out a tuple that now has its block's own value, and only then can the result be longer than the blocks that you passed. All this takes at most about twice as long as expanding and folding again with the same options.
 
-An `Options` as the last argument governs those new folds, as in `map_values(blocks, _ => 20, Options { max_orders: 1 })`. Old blocks that stay may have more exceptions than it allows, or wide ones. Leaving it out isn't the same as passing `Options {}`: a new fold then gets no more exceptions in a block than some block that you passed has, and wide ones only if you passed one.
+An `Options` as the last argument governs those new folds, as in `map_values(blocks, _ => 20, Options { max_orders: 1 })`. Old blocks that stay may have more exceptions than it allows, or wide ones. Leaving it out isn't the same as passing `Options {}`: a new fold then follows the default number of orders, gets no more exceptions in a block than some block that you passed has, and wide ones only if you passed one.
 
 **Ranges.** `Column.plain(name)` writes every member out. `Column.listed(name, scale)` takes all of a key's members in order, and `Column.numbered(name, position_of)` takes a function that gives a member's position, such as `combos.whole_number` for digits in a Text. Give each member its own position, or a range will seem to have all those that share one. Both show three or more consecutive members as `first..last`, which includes both ends.
 
