@@ -56,6 +56,10 @@ test "a member that isn't on the scale is still shown" {
   expect described(["kids", "S", "M", "L"], columns()[0]) == "size S..L, kids"
 }
 
+test "a member that's repeated on a listed scale counts once" {
+  expect described(["S", "M", "L"], Column.listed("size", ["S", "M", "S", "L"])) == "size S..L"
+}
+
 test "a key with no order has no ranges, and needs no name" {
   expect described(["3", "1", "2"], Column.plain("")) == "3, 1, 2"
 }

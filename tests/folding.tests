@@ -57,6 +57,15 @@ test "a failure names the first row at fault" {
   }
 }
 
+test "an uneven row is reported before an earlier conflict" {
+  rows: List<Row<Text, Int>> = [
+    Row { keys: ["S", "red"], value: 1 },
+    Row { keys: ["S", "red"], value: 2 },
+    Row { keys: ["M"], value: 1 },
+  ]
+  expect combos.fold_rows(rows) fails UnevenRow { row: 2 }
+}
+
 type Detail = color(Text) | warehouse(Int)
 
 test "a variant lets the keys have different types" {

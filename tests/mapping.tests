@@ -245,3 +245,54 @@ test "options don't touch the blocks that stay" {
   kept = [scarce_pink()[0], stray]
   expect map_values([kept[0], Block { ..stray, value: 30 }], _ => 20, strict) == kept
 }
+
+test "options may allow a new fold less than the old blocks had" {
+  single = map_values(scarce_pink(), _ => 20, Options {})
+  expect length(single) == 21
+  expect lines(single) == [
+    "20: size S..L; color red, blue, pink; warehouse 1..5; "
+      + "except (L, pink, 3), (L, pink, 4), (L, pink, 5)",
+  ]
+
+  strict = map_values(scarce_pink(), _ => 20, Options { max_exceptions: 0 })
+  expect strict.size == 3 and length(strict) == 25
+  expect strict.all(block => block.exceptions.is_empty() and block.wide_exceptions.is_empty())
+}
+
+fn repriced(
+  blocks: [Block<Text, Int>],
+  from: Int,
+  to: Int,
+  options: Options? = none,
+) -> List<Block<Text, Int>> {
+  map_values(blocks, price => if price == from { to } else { price }, options)
+}
+
+test "old blocks keep their exceptions under a limit of 0, if a new fold is no shorter" {
+  after = repriced(price_list(), 24, 20, Options { max_exceptions: 0 })
+  expect length(after) == 48
+  expect lines(after) == [
+    "20: size XS..L; color red, green, blue, black; warehouse 1..10; except (M, green, 7)",
+    "20: size XL; color red, green, blue, black; warehouse 1..8",
+    "9: size M; color green; warehouse 7",
+    "27: size XL; color red, green, blue, black; warehouse 9, 10",
+  ]
+}
+
+test "one call's result can be given new values again" {
+  first = repriced(price_list(), 24, 27)
+  second = repriced(first, 9, 20)
+  third = repriced(second, 27, 20)
+  expect [length(first), length(second), length(third)] == [42, 35, 20]
+  expect lines(third) == ["20: size XS..XL; color red, green, blue, black; warehouse 1..10"]
+}
+
+test "a merged block has its members in the order in which the old blocks had them" {
+  before = combos.fold_rows<Text, Int>([
+    Row { keys: ["L", "red"], value: 24 },
+    Row { keys: ["S", "red"], value: 20 },
+    Row { keys: ["M", "red"], value: 24 },
+  ])
+
+  expect repriced(before, 24, 20) == [Block { sets: [["L", "M", "S"], ["red"]], value: 20 }]
+}

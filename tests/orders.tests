@@ -1,6 +1,6 @@
 import combos { Options, Row }
 import random
-import ./helpers { all_combinations, expect_rules, spelled, tuples }
+import ./helpers { all_combinations, expect_rules, numbers, spelled, tuples }
 
 test "the better order is found, whichever key comes first" {
   expect spelled(combos.fold(tuples("a1 a2 a3 b3 b4 b5"))) == ["a*123", "b*345"]
@@ -52,4 +52,14 @@ test "the rules hold when there are more orders than can be followed" {
   rows = grid.filter(_ => rng.below(4) > 0).map(keys => Row { keys, value: Int(rng.below(2)) })
 
   expect_rules(rows, combos.fold_rows(rows, Options { max_orders: each(1, 2, 24) }))
+}
+
+test "a stray row can make the result far longer, and fewer orders can then do better" {
+  grid = all_combinations([2, 2, 2, 2, 3, 3].map(size => numbers(0, size)))
+    .filter(keys => keys != [0, 1, 1, 1, 2, 1] and keys != [1, 0, 0, 0, 0, 1])
+  expect combos.length(combos.fold(grid)) == 27
+
+  with_stray = grid + [[2, 0, 2, 0, 2, 0]]
+  expect combos.length(combos.fold(with_stray)) == 111
+  expect combos.length(combos.fold(with_stray, Options { max_orders: 1 })) == 34
 }
