@@ -5,7 +5,9 @@ pub module
 
 part src/blocks, src/describing, src/mapping, src/ranges
 
+import ./src/checks
 import ./src/input
+import ./src/lemmas
 import ./src/rules
 import ./src/search
 import ./src/sifting
@@ -89,17 +91,17 @@ fn enforce_rules<K: Key + Copy + Owned, V: Key + Copy + Owned>(
   values: Map<List<K>, V>,
   options: Options,
 ) {
-  if not rules.check_tuples(blocks, values) { panic("the blocks don't match the rows") }
-  if not rules.check_merged(blocks) { panic("two blocks should have been merged") }
-  if not rules.check_exceptions(blocks, values, options.max_exceptions) {
+  if not checks.check_tuples(blocks, values) { panic("the blocks don't match the rows") }
+  if not checks.check_merged(blocks) { panic("two blocks should have been merged") }
+  if not checks.check_exceptions(blocks, values, options.max_exceptions) {
     panic("a block has an exception that it shouldn't")
   }
 
-  if not rules.check_all_wide(blocks, values, options.wide_exceptions) {
+  if not checks.check_all_wide(blocks, values, options.wide_exceptions) {
     panic("a block has a wide exception that it shouldn't")
   }
 
-  if not blocks.all(block => rules.check_members(block)) { panic("a block has an unused member") }
+  if not blocks.all(block => checks.check_members(block)) { panic("a block has an unused member") }
 }
 
 // Folds the caller's own items. Each function in `keys` reads one key of an item, and `value_of`

@@ -1,6 +1,7 @@
 // Laws about more than one call. Users can't import this file.
 
 import ./combos { Block, Conflict, Options, Row, UnevenRow }
+import ./src/lemmas
 import ./src/rules
 
 // Expanding the blocks gives back the rows that were folded, once each, and no others.
@@ -80,7 +81,7 @@ pub fn fold_then_label(rows: [Row<Text, Int>], options: Options) -> List<Block<T
   claim if succeeds { rules.need_every_member(result) }
 
   blocks = combos.fold_rows(rows, options)
-  proof rules.rows_and_tuples(blocks, rows)
+  proof lemmas.rows_and_tuples(blocks, rows)
   combos.map_values(blocks, label)
 }
 

@@ -128,7 +128,7 @@ fn shortened<K: Key + Copy + Owned, V: Key + Copy + Owned>(
 
   if length(united) <= length(folded) {
     own = strictest_options(blocks)
-    if are_sound(united, values, own) and rules.check_merged(united) {
+    if are_sound(united, values, own) and checks.check_merged(united) {
       proof no_new_values(united, blocks, values)
       return united
     }
@@ -148,7 +148,7 @@ fn values_of<K: Key + Copy + Owned, V: Key + Copy + Owned>(
   claim rules.match_values(blocks, result)
 
   rows = expand(blocks)
-  proof rules.rows_and_tuples(blocks, rows)
+  proof lemmas.rows_and_tuples(blocks, rows)
   input.values_by_tuple(rows) catch _ { panic("a fold's blocks all have the same number of keys") }
 }
 
@@ -163,10 +163,10 @@ fn are_sound<K: Key + Copy + Owned, V: Key + Copy + Owned>(
       and only_need_merging(blocks)
       and keep_options(blocks, options))
 
-  rules.check_exceptions(blocks, values, options.max_exceptions)
-    and rules.check_all_wide(blocks, values, options.wide_exceptions)
-    and rules.check_tuples(blocks, values)
-    and blocks.all(block => rules.check_members(block))
+  checks.check_exceptions(blocks, values, options.max_exceptions)
+    and checks.check_all_wide(blocks, values, options.wide_exceptions)
+    and checks.check_tuples(blocks, values)
+    and blocks.all(block => checks.check_members(block))
 }
 
 fn with_value<K: Key + Copy + Owned, V: Equal, W: Equal + Copy + Owned>(

@@ -1,5 +1,5 @@
 import random { Rng }
-import ./rules
+import ./checks
 
 fn block(take sets: List<List<Int>>) -> Block<Int> { Block { sets, value: () } }
 
@@ -52,7 +52,7 @@ test "the pieces of a grid are fully merged, and keep their tuples" {
   var rng = random.new(each(0..200))
   blocks = pieces(edit rng, each(1..5))
   united = unite(blocks)
-  expect rules.check_merged(united) and unite(united) == united
+  expect checks.check_merged(united) and unite(united) == united
   expect united.flat_map(piece => piece.tuples()).sorted()
     == blocks.flat_map(piece => piece.tuples()).sorted()
 }
