@@ -49,7 +49,7 @@ pub fn fold<K: Key + Copy + Owned>(
   claim if succeeds { rules.are_fully_merged(result) }
   claim if succeeds { rules.keep_limit(result, options.max_exceptions) }
   claim if succeeds { options.wide_exceptions or rules.have_none_wide(result) }
-  claim if succeeds { rules.need_every_exception(result, as_rows(tuples)) }
+  claim if succeeds { rules.need_every_exception(result) }
   claim if succeeds { rules.need_every_member(result) }
 
   fold_rows(as_rows(tuples), options) catch Conflict(_) {
@@ -76,7 +76,7 @@ pub fn fold_rows<K: Key + Copy + Owned, V: Key + Copy + Owned>(
   claim if succeeds { rules.are_fully_merged(result) }
   claim if succeeds { rules.keep_limit(result, options.max_exceptions) }
   claim if succeeds { options.wide_exceptions or rules.have_none_wide(result) }
-  claim if succeeds { rules.need_every_exception(result, rows) }
+  claim if succeeds { rules.need_every_exception(result) }
   claim if succeeds { rules.need_every_member(result) }
 
   values = input.values_by_tuple(rows)
@@ -122,7 +122,7 @@ pub fn fold_items<Item, K: Key + Copy + Owned, V: Key + Copy + Owned>(
   claim if succeeds { rules.are_fully_merged(result) }
   claim if succeeds { rules.keep_limit(result, options.max_exceptions) }
   claim if succeeds { options.wide_exceptions or rules.have_none_wide(result) }
-  claim if succeeds { rules.need_every_exception(result, given) }
+  claim if succeeds { rules.need_every_exception(result) }
   claim if succeeds { rules.need_every_member(result) }
 
   rows = items.map(item => Row { keys: keys.map(key_of => key_of(item)), value: value_of(item) })

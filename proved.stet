@@ -77,7 +77,7 @@ pub fn fold_then_label(rows: [Row<Text, Int>], options: Options) -> List<Block<T
   claim if succeeds { rules.are_fully_merged(result) }
   claim if succeeds { rules.keep_limit(result, options.max_exceptions) }
   claim if succeeds { options.wide_exceptions or rules.have_none_wide(result) }
-  claim if succeeds { rules.need_every_exception(result, labeled) }
+  claim if succeeds { rules.need_every_exception(result) }
   claim if succeeds { rules.need_every_member(result) }
 
   blocks = combos.fold_rows(rows, options)

@@ -8,9 +8,9 @@ import ../combos { Block, WideException, is_combination }
 import ./gaps { Gap }
 import ./labels { Catalog }
 import ./rules {
-  are_all_needed, are_fully_merged, can_merge, has_distinct_holes, has_no_repeats, has_proper_wide,
-  have_none_wide, is_part_of, is_plain, is_taken_out_only_by, is_wide, keep_limit, match_values,
-  never_overlap, never_repeat, same_members, takes_out_alone, takes_out_widely, uses,
+  are_all_needed, are_fully_merged, can_merge, has_proper_singles, has_no_repeats, has_proper_wide,
+  have_none_wide, is_part_of, has_no_exceptions, is_taken_out_only_by, is_wide, keep_limit,
+  match_values, never_overlap, never_repeat, same_members, takes_out_alone, takes_out_widely, uses,
   uses_its_members,
 }
 import ./sifting
@@ -52,7 +52,7 @@ pub fn check_exceptions<K: Key + Copy + Owned, V: Equal>(
 ) -> Bool {
   claim result
     == (keep_limit(blocks, max_exceptions) and every block in blocks {
-      has_distinct_holes(block)
+      has_proper_singles(block)
         and every tuple in block.exceptions { values.get(tuple) != block.value }
     })
 
@@ -64,7 +64,7 @@ pub fn check_exceptions<K: Key + Copy + Owned, V: Equal>(
 }
 
 fn check_holes<K: Key + Copy + Owned, V>(block: Block<K, V>) -> Bool {
-  claim result == has_distinct_holes(block)
+  claim result == has_proper_singles(block)
 
   if block.exceptions.is_empty() { return true }
   if block.exceptions.any(tuple => tuple.size != block.sets.size) { return false }
@@ -102,7 +102,7 @@ pub fn check_members<K: Key + Copy + Owned, V>(block: Block<K, V>) -> Bool {
 }
 
 proof fn without_exceptions<K: Equal + Copy + Owned, V>(block: Block<K, V>) {
-  require is_plain(block)
+  require has_no_exceptions(block)
   claim uses_its_members(block) == every set in block.sets { not set.is_empty() }
 
   if every set in block.sets { not set.is_empty() } {

@@ -1,7 +1,7 @@
 // Facts about the rules that proofs need.
 
 import ../combos { Block, Row }
-import ./rules { need_every_exception, need_their_exceptions, stand_for }
+import ./rules { stand_for }
 
 // Says what `stand_for` does from each side, so that a proof needn't think of a Row to try.
 pub proof fn rows_and_tuples<K: Equal + Copy + Owned, V: Equal + Copy + Owned>(
@@ -22,6 +22,4 @@ pub proof fn rows_and_tuples<K: Equal + Copy + Owned, V: Equal + Copy + Owned>(
   } by {
     prove rows.has(Row { keys, value: block.value }) or not block.has(keys)
   }
-
-  claim need_their_exceptions(blocks) == need_every_exception(blocks, rows)
 }

@@ -50,7 +50,7 @@ pub fn map_values<K: Key + Copy + Owned, V: Equal + Copy + Owned, W: Key + Copy 
     prove group == blocks.filter(block => new_value(block.value) == value)
     prove every block in group { blocks.has(block) and new_value(block.value) == value }
     more = map_group(group, value, fold_options)
-    prove keep_options(group, strictest)
+    prove rules.keep_options(group, strictest)
     prove keep_either(more, strictest, fold_options)
     prove every block in more { comes_from(block, blocks, new_value) }
     prove every block in group { is_held_by(block, mapped + more, value) }
@@ -67,7 +67,7 @@ pub fn map_values<K: Key + Copy + Owned, V: Equal + Copy + Owned, W: Key + Copy 
 
 // Blocks don't say what their fold allowed, but it allowed at least what they have.
 fn strictest_options<K, V>(blocks: [Block<K, V>]) -> Options {
-  claim keep_options(blocks, result)
+  claim rules.keep_options(blocks, result)
   claim result.wide_exceptions == not rules.have_none_wide(blocks)
   claim every limit: Size {
     if rules.keep_limit(blocks, limit) { result.max_exceptions <= limit }
@@ -90,7 +90,7 @@ fn map_group<K: Key + Copy + Owned, V: Equal, W: Key + Copy + Owned>(
   claim have_same_tuples(result, group)
   claim if rules.are_as_folded(group) { rules.are_as_folded(result) }
   claim every allowed: Options {
-    if keep_options(group, allowed) { keep_either(result, allowed, options) }
+    if rules.keep_options(group, allowed) { keep_either(result, allowed, options) }
   }
 
   kept = with_value(group, value)
@@ -113,10 +113,10 @@ fn shortened<K: Key + Copy + Owned, V: Key + Copy + Owned>(
   }
 
   claim every allowed: Options {
-    if keep_options(blocks, allowed) { keep_either(result, allowed, options) }
+    if rules.keep_options(blocks, allowed) { keep_either(result, allowed, options) }
   }
 
-  claim if only_need_merging(blocks) { rules.total_size(result) <= rules.total_size(blocks) }
+  claim if rules.are_sound(blocks) { rules.total_size(result) <= rules.total_size(blocks) }
   claim if fold_rows(expand(blocks), options) returns new_fold {
     rules.total_size(result) <= rules.total_size(new_fold)
   }
@@ -160,8 +160,8 @@ fn are_sound<K: Key + Copy + Owned, V: Key + Copy + Owned>(
 ) -> Bool {
   claim result
     == (rules.match_values(blocks, values)
-      and only_need_merging(blocks)
-      and keep_options(blocks, options))
+      and rules.are_sound(blocks)
+      and rules.keep_options(blocks, options))
 
   checks.check_exceptions(blocks, values, options.max_exceptions)
     and checks.check_all_wide(blocks, values, options.wide_exceptions)
@@ -193,24 +193,11 @@ spec fn is_same_shape<K: Equal, V, W>(a: Block<K, V>, b: Block<K, W>) -> Bool {
   a.sets == b.sets and a.exceptions == b.exceptions and a.wide_exceptions == b.wide_exceptions
 }
 
-spec fn keep_options<K, V>(blocks: [Block<K, V>], options: Options) -> Bool {
-  rules.keep_limit(blocks, options.max_exceptions)
-    and (options.wide_exceptions or rules.have_none_wide(blocks))
-}
-
 // The blocks have no more exceptions than the higher limit, and no wide ones unless either allows
 // them.
 spec fn keep_either<K, V>(blocks: [Block<K, V>], a: Options, b: Options) -> Bool {
   rules.keep_limit(blocks, max(a.max_exceptions, b.max_exceptions))
     and (a.wide_exceptions or b.wide_exceptions or rules.have_none_wide(blocks))
-}
-
-// `are_as_folded`, apart from being fully merged.
-spec fn only_need_merging<K: Key + Copy + Owned, V: Equal>(blocks: [Block<K, V>]) -> Bool {
-  rules.never_overlap(blocks)
-    and rules.never_repeat(blocks)
-    and rules.need_their_exceptions(blocks)
-    and rules.need_every_member(blocks)
 }
 
 spec fn have_same_tuples<K: Equal, V, W>(a: [Block<K, V>], b: [Block<K, W>]) -> Bool {

@@ -51,14 +51,14 @@ fn check_merged_along<K: Equal, V: Key + Copy + Owned>(
   var seen = Set<(V, List<Int?>)>()
   for at, block in blocks {
     invariant every i in 0..at {
-      if is_plain(blocks[i]) and key < blocks[i].sets.size {
+      if has_no_exceptions(blocks[i]) and key < blocks[i].sets.size {
         seen.has((blocks[i].value, without_label(labels[i], key)))
       }
     }
 
     invariant every entry in seen {
       any i in 0..at {
-        is_plain(blocks[i])
+        has_no_exceptions(blocks[i])
           and key < blocks[i].sets.size
           and entry == (blocks[i].value, without_label(labels[i], key))
       }

@@ -8,7 +8,7 @@ pub fn check_all_wide<K: Key + Copy + Owned, V: Key + Copy + Owned>(
   values: Map<List<K>, V>,
   are_allowed: Bool,
 ) -> Bool {
-  proved require every block in blocks { has_distinct_holes(block) }
+  proved require every block in blocks { has_proper_singles(block) }
   claim result
     == ((are_allowed or have_none_wide(blocks))
       and every block in blocks { has_proper_wide(block) and spares_own_value(block, values) })
@@ -18,7 +18,7 @@ pub fn check_all_wide<K: Key + Copy + Owned, V: Key + Copy + Owned>(
 }
 
 fn check_wide<K: Key + Copy + Owned, V>(block: Block<K, V>) -> Bool {
-  proved require has_distinct_holes(block)
+  proved require has_proper_singles(block)
   claim result == has_proper_wide(block)
 
   members = block.sets.map(set => Set.of(set))
@@ -63,7 +63,7 @@ fn check_shape<K: Key + Copy + Owned>(
 
 // Checks that each exception, of either kind, takes out something that no other does.
 fn check_overlaps<K: Key + Copy + Owned, V>(block: Block<K, V>) -> Bool {
-  proved require has_distinct_holes(block)
+  proved require has_proper_singles(block)
   proved require every wide in block.wide_exceptions { wide.named.size == block.sets.size }
   claim result == are_all_needed(block)
 
