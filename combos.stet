@@ -81,27 +81,8 @@ pub fn fold_rows<K: Key + Copy + Owned, V: Key + Copy + Owned>(
 
   values = input.values_by_tuple(rows)
   blocks = search.find_blocks(values, options)
-  enforce_rules(blocks, values, options)
+  checks.enforce_rules(blocks, values, options)
   blocks
-}
-
-// Panics unless the blocks that a search found keep every rule.
-fn enforce_rules<K: Key + Copy + Owned, V: Key + Copy + Owned>(
-  blocks: [Block<K, V>],
-  values: Map<List<K>, V>,
-  options: Options,
-) {
-  if not checks.check_tuples(blocks, values) { panic("the blocks don't match the rows") }
-  if not checks.check_merged(blocks) { panic("two blocks should have been merged") }
-  if not checks.check_exceptions(blocks, values, options.max_exceptions) {
-    panic("a block has an exception that it shouldn't")
-  }
-
-  if not checks.check_all_wide(blocks, values, options.wide_exceptions) {
-    panic("a block has a wide exception that it shouldn't")
-  }
-
-  if not blocks.all(block => checks.check_members(block)) { panic("a block has an unused member") }
 }
 
 // Folds the caller's own items. Each function in `keys` reads one key of an item, and `value_of`

@@ -35,29 +35,31 @@ fn square(take exceptions: List<List<Int>>) -> Block<Int, Int> {
 }
 
 test "exceptions may reach the limit, but not pass it" {
-  expect check_exceptions([square([[2, 2]])], three_tuples(), 1)
-  expect not check_exceptions([square([[2, 2]])], three_tuples(), 0)
+  blocks = [square([[2, 2]])]
+  expect first_fault(blocks, three_tuples(), Options { max_exceptions: 1 }) is none
+  expect first_fault(blocks, three_tuples(), Options { max_exceptions: 0 }) == :not_allowed
 }
 
 test "an exception that's repeated, or isn't one of the block's combinations, is caught" {
   idle = each([2, 2].list(), [2, 3].list(), [2].list(), [2, 2, 2].list())
-  expect not check_exceptions([square([[2, 2], idle])], three_tuples(), 3)
+  expect not check_single_exceptions([square([[2, 2], idle])], three_tuples())
 }
 
 test "an exception may have another value, but not the block's own" {
   blocks: List<Block<Int, Int>> = [square([[2, 2]])]
   var values = three_tuples()
   values[[2, 2]] = 9
-  expect check_exceptions(blocks, values, 3)
+  expect check_single_exceptions(blocks, values)
   values[[2, 2]] = 0
-  expect not check_exceptions(blocks, values, 3)
+  expect not check_single_exceptions(blocks, values)
 }
 
 // Searching the large set for each exception would go far past a test's limit.
 test "many exceptions to a large set are checked quickly" {
   members = List.filled_by(300_000, n => Int(n))
   large = Block { ..block([members, [0, 1, 2]]), exceptions: members.map(n => [n, n % 3].list()) }
-  expect check_exceptions([large], Map(), members.size)
+  expect check_options([large], Options { max_exceptions: members.size })
+  expect check_single_exceptions([large], Map())
 }
 
 test "a block that stands for no tuple is caught" {
@@ -84,17 +86,21 @@ fn with_wide(named: [List<List<Int>>]) -> Block<Int, Int> {
 
 test "a wide exception counts toward the limit, and keeps its block from being merged" {
   both = Block { ..with_wide([[[1], [1, 2]]]), exceptions: [[3, 3]] }
-  expect check_exceptions([both], Map(), 2) and not check_exceptions([both], Map(), 1)
+  expect check_single_exceptions([both], Map())
+  expect check_options([both], Options { max_exceptions: 2, wide_exceptions: true })
+  expect not check_options([both], Options { max_exceptions: 1, wide_exceptions: true })
   expect check_merged([with_wide([[[1], [1, 2]]]), block([[4], [1, 2, 3]])])
 }
 
 test "a wide exception is caught if none are allowed" {
   blocks = [with_wide([[[1], [1, 2]]])]
-  expect check_all_wide(blocks, Map(), true) and not check_all_wide(blocks, Map(), false)
+  expect check_wide_exceptions(blocks, Map())
+  expect check_options(blocks, Options { wide_exceptions: true })
+  expect not check_options(blocks, Options { wide_exceptions: false })
 }
 
 test "a wide exception names some but not all members, once each, and is more than one tuple" {
-  expect check_wide(with_wide([[[1], [1, 2]]])) and check_wide(with_wide([[[1], []]]))
+  expect check_proper_wide(with_wide([[[1], [1, 2]]])) and check_proper_wide(with_wide([[[1], []]]))
 
   improper: List<List<List<Int>>> = [
     [[1], [2]],
@@ -104,29 +110,35 @@ test "a wide exception names some but not all members, once each, and is more th
     [[1, 2]],
     [[1], [1, 2], []],
   ]
-  for sets in improper { expect not check_wide(with_wide([sets])) }
+  for sets in improper { expect not check_proper_wide(with_wide([sets])) }
 
   empty = WideException<Int> { named: [[1, 2], []] }
-  expect not check_wide(Block { ..with_wide([]), wide_exceptions: [empty] })
-  expect not check_wide(Block { ..with_wide([[[1], []]]), sets: [[1, 2], [1]] })
+  expect not check_proper_wide(Block { ..with_wide([]), wide_exceptions: [empty] })
+  expect not check_proper_wide(Block { ..with_wide([[[1], []]]), sets: [[1, 2], [1]] })
 }
 
 test "exceptions may overlap, but one that the others cover is caught" {
-  expect check_wide(with_wide([[[1], [1, 2]], [[1, 2], [1]]]))
-  expect not check_wide(with_wide([[[1], [1, 2]], [[1], [1, 2]]]))
-  expect not check_wide(with_wide([[[1], [1, 2]], [[2], [1, 3]], [[1, 2], [1]]]))
-  expect not check_wide(Block { ..with_wide([[[1], [1, 2]]]), exceptions: [[1, 2]] })
+  expect check_proper_wide(with_wide([[[1], [1, 2]], [[1, 2], [1]]]))
+  expect not check_proper_wide(with_wide([[[1], [1, 2]], [[1], [1, 2]]]))
+  expect not check_proper_wide(with_wide([[[1], [1, 2]], [[2], [1, 3]], [[1, 2], [1]]]))
+  expect not check_proper_wide(Block { ..with_wide([[[1], [1, 2]]]), exceptions: [[1, 2]] })
 }
 
 test "a wide exception may take out another value, but not its block's own, among few rows or many" {
   var values = Map.of(List.filled_by(each(0, 1000), n => n + 4), n => ([1, n].list(), 0))
   values[[1, 2]] = 9
-  expect check_all_wide([with_wide([[[1], []]])], values, true)
+  expect check_wide_exceptions([with_wide([[[1], []]])], values)
   values[[1, 2]] = 0
-  expect not check_all_wide([with_wide([[[1], []]])], values, true)
+  expect not check_wide_exceptions([with_wide([[[1], []]])], values)
 }
 
 test "a member that a wide exception takes back is caught" {
   expect not check_members(with_wide([[[1], []]]))
   expect check_members(with_wide([[[1], [1, 2]]]))
+}
+
+test "blocks are only called unmerged if they keep every other rule" {
+  apart = [block([[1], [1]]), block([[1], [2]]), block([[2], [1]])]
+  expect first_fault(apart, three_tuples(), Options {}) == :unmerged
+  expect first_fault(apart[..2], three_tuples(), Options {}) == :wrong_tuples
 }

@@ -128,15 +128,17 @@ fn shortened<K: Key + Copy + Owned, V: Key + Copy + Owned>(
 
   if length(united) <= length(folded) {
     own = strictest_options(blocks)
-    if are_sound(united, values, own) and checks.check_merged(united) {
+    if checks.first_fault(united, values, own) is none {
       proof no_new_values(united, blocks, values)
       return united
     }
 
-    if are_sound(blocks, values, own) { panic("the merged blocks break a rule") }
+    if checks.first_fault(blocks, values, own) is none | some(:unmerged) {
+      panic("the merged blocks break a rule")
+    }
   }
 
-  enforce_rules(folded, values, options)
+  checks.enforce_rules(folded, values, options)
   prove rules.match_values(folded, values) and rules.are_as_folded(folded)
   proof no_new_values(folded, blocks, values)
   folded
@@ -150,23 +152,6 @@ fn values_of<K: Key + Copy + Owned, V: Key + Copy + Owned>(
   rows = expand(blocks)
   proof lemmas.rows_and_tuples(blocks, rows)
   input.values_by_tuple(rows) catch _ { panic("a fold's blocks all have the same number of keys") }
-}
-
-// Says whether the blocks keep every rule, apart from being fully merged.
-fn are_sound<K: Key + Copy + Owned, V: Key + Copy + Owned>(
-  blocks: [Block<K, V>],
-  values: Map<List<K>, V>,
-  options: Options,
-) -> Bool {
-  claim result
-    == (rules.match_values(blocks, values)
-      and rules.are_sound(blocks)
-      and rules.keep_options(blocks, options))
-
-  checks.check_exceptions(blocks, values, options.max_exceptions)
-    and checks.check_all_wide(blocks, values, options.wide_exceptions)
-    and checks.check_tuples(blocks, values)
-    and blocks.all(block => checks.check_members(block))
 }
 
 fn with_value<K: Key + Copy + Owned, V: Equal, W: Equal + Copy + Owned>(

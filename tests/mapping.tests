@@ -1,7 +1,6 @@
 // Giving folded blocks new values.
 
 import combos { Block, Column, Options, Row, length, map_values, whole_number }
-import random
 import ./helpers { all_combinations, numbers, tuples }
 
 const sizes: List<Text> = ["XS", "S", "M", "L", "XL"]

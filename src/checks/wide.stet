@@ -2,22 +2,21 @@
 
 part of checks
 
-// Checks the blocks' wide exceptions. Their single ones have to have passed their own check.
-pub fn check_all_wide<K: Key + Copy + Owned, V: Key + Copy + Owned>(
+// Checks that each wide exception is well formed and needed, and takes out no tuple that has its
+// block's value. The single ones have to have passed their own check.
+fn check_wide_exceptions<K: Key + Copy + Owned, V: Key + Copy + Owned>(
   blocks: [Block<K, V>],
   values: Map<List<K>, V>,
-  are_allowed: Bool,
 ) -> Bool {
   proved require every block in blocks { has_proper_singles(block) }
   claim result
-    == ((are_allowed or have_none_wide(blocks))
-      and every block in blocks { has_proper_wide(block) and spares_own_value(block, values) })
+    == every block in blocks { has_proper_wide(block) and spares_own_value(block, values) }
 
-  blocks.all(block => block.wide_exceptions.is_empty() or (are_allowed and check_wide(block)))
+  blocks.all(block => block.wide_exceptions.is_empty() or check_proper_wide(block))
     and check_own_values(blocks, values)
 }
 
-fn check_wide<K: Key + Copy + Owned, V>(block: Block<K, V>) -> Bool {
+fn check_proper_wide<K: Key + Copy + Owned, V>(block: Block<K, V>) -> Bool {
   proved require has_proper_singles(block)
   claim result == has_proper_wide(block)
 
