@@ -215,3 +215,7 @@ pub spec fn is_shorter_or_same<K: Equal, V: Equal>(a: [Block<K, V>], b: [Block<K
 pub spec fn of_value<K: Copy, V: Equal + Copy>(blocks: [Block<K, V>], value: V) -> [Block<K, V>] {
   blocks.filter(block => block.value == value)
 }
+
+pub spec fn all_have<K, V: Equal>(blocks: [Block<K, V>], value: V) -> Bool {
+  every block in blocks { block.value == value }
+}
