@@ -11,7 +11,7 @@ import ./src/lemmas
 import ./src/rules
 import ./src/search
 import ./src/sifting
-import ./src/uniting
+import ./src/remerging
 
 pub type UnevenRow = input.UnevenRow
 pub type Conflict = input.Conflict

@@ -10,6 +10,12 @@ pub type Id = u32
 // A block whose members are ids. Each of its sets is in ascending order.
 pub type IdBlock = Block<Id, ()>
 
+// Every set of ids that has been made so far, each in ascending order.
+pub type SetTable = Set<List<Id>>
+
+// Stands for a set of ids, by its position in a SetTable.
+pub type SetId = u32
+
 // The members that have been seen, for each key.
 pub type Numbering<K: Key> { members: List<Set<K>> }
 

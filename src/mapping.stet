@@ -123,14 +123,14 @@ fn shortened<K: Key + Copy + Owned, V: Key + Copy + Owned>(
 
   values = values_of(blocks)
   folded = search.find_blocks(values, options)
-  united = uniting.unite(blocks)
-  if length(united) > length(blocks) { panic("merging made the blocks longer") }
+  merged = remerging.remerge(blocks)
+  if length(merged) > length(blocks) { panic("merging made the blocks longer") }
 
-  if length(united) <= length(folded) {
+  if length(merged) <= length(folded) {
     own = strictest_options(blocks)
-    if checks.first_fault(united, values, own) is none {
-      proof no_new_values(united, blocks, values)
-      return united
+    if checks.first_fault(merged, values, own) is none {
+      proof no_new_values(merged, blocks, values)
+      return merged
     }
 
     if checks.first_fault(blocks, values, own) is none | some(:unmerged) {

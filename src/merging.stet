@@ -5,13 +5,7 @@
 // from would have differed along just that key during its pass, and been merged then.
 
 import ../combos { Block }
-import ./ids { Id, IdBlock, intern }
-
-// Stands for a set of ids, by its position in a SetTable.
-type SetId = u32
-
-// Every set that has been made so far, each in ascending order.
-type SetTable = Set<List<Id>>
+import ./ids { Id, IdBlock, SetId, SetTable, intern }
 
 // Blocks that are being merged. Each is a run of `key_count` cells, which hold its sets.
 type Layout { key_count: Size, cells: List<SetId> }
@@ -93,13 +87,11 @@ fn Layout.of_tuples(tuples: [List<Id>], edit sets: SetTable) -> Layout {
   Layout { key_count: tuples[0].size, cells }
 }
 
-// Joins the blocks that have the same sets for all the other keys.
+// Merges the blocks that have the same sets for all the other keys.
 fn Layout.merged_along(self, key: Size, edit sets: SetTable) -> Layout {
   var groups = Map<List<SetId>, List<Id>>(), others = List<SetId>()
   for block in @cells.chunks(@key_count) {
-    others.clear()
-    others.extend(block)
-    others[key] = 0
+    set_others(edit others, block, key)
     groups.get_or_insert(others, []).extend(sets.key_at(block[key]))
   }
 
@@ -112,6 +104,15 @@ fn Layout.merged_along(self, key: Size, edit sets: SetTable) -> Layout {
   }
 
   Layout { key_count: @key_count, cells }
+}
+
+// Makes `others` a list that's the same for any two blocks that can be merged along this key. Each
+// gets 0 in place of its own set there, so that only the other keys' sets tell them apart. The
+// caller's list is used again, to save making one for each block.
+pub fn set_others(edit others: List<SetId>, block: [SetId], key: Size) {
+  others.clear()
+  others.extend(block)
+  others[key] = 0
 }
 
 // The length that the blocks would have.

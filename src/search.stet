@@ -1,4 +1,10 @@
 // Looks for a short list of blocks that stands for some tuples and their values.
+//
+// There are two ways to make one block of several. To merge is to do it for blocks that differ
+// along just one key, which needs no exception. To join is to do it for others, with exceptions for
+// what they lack. A fold merges first (merging.stet), then joins with single exceptions
+// (joining.stet), and then with wide ones (widening.stet). remerging.stet merges blocks that have
+// got new values.
 
 import ../combos { Block, Options }
 import ./baselines

@@ -10,6 +10,7 @@ import ../combos
 import ./covering
 import ./grid { Grid }
 import ./ids { Id, IdBlock, as_set, has_id }
+import ./slots { Slots }
 
 // How many other blocks are tried as a block's partner, and the most that one join may take in.
 const partner_count = 16
@@ -42,34 +43,34 @@ pub fn join(take blocks: List<IdBlock>, max_exceptions: Size, edit steps: Int) -
   })
 
   steps -= lookup_steps * combos.length(blocks)
-  var pool = Pool.new(blocks, max_exceptions)
-  for slot in 0..pool.blocks.size {
+  var joiner = WideJoiner.new(blocks, max_exceptions)
+  for slot in 0..joiner.blocks.size {
     if steps <= 0 { break }
-    if not pool.has(slot) { continue }
+    if not joiner.slots.is_live(slot) { continue }
 
     // Its single exceptions may be shorter as wide ones.
-    if pool.blocks[slot].exceptions.size > 1 { _ = pool.try_join([slot], edit steps) }
-    while pool.join_a_partner(slot, edit steps) {}
+    if joiner.blocks[slot].exceptions.size > 1 { _ = joiner.try_join([slot], edit steps) }
+    while joiner.join_a_partner(slot, edit steps) {}
   }
 
   var joined = List<IdBlock>()
-  for slot, block in pool.blocks {
-    if pool.has(slot) { joined.push(block) }
+  for slot, block in joiner.blocks {
+    if joiner.slots.is_live(slot) { joined.push(block) }
   }
 
   joined
 }
 
-// Blocks that are being joined, each known by its slot. `owners` leads from each slot to the one
-// whose block took it in, or to itself. `holders` has the slots that began with each key's members.
-type Pool {
+// Blocks that are being joined, by slot. `holders` has the slots that began with each key's
+// members.
+type WideJoiner {
   blocks: List<IdBlock>,
-  owners: List<Int>,
+  slots: Slots,
   holders: Map<(Int, Id), List<Int>>,
   max_exceptions: Size,
 }
 
-fn Pool.new(take blocks: List<IdBlock>, max_exceptions: Size) -> Pool {
+fn WideJoiner.new(take blocks: List<IdBlock>, max_exceptions: Size) -> WideJoiner {
   var holders = Map<(Int, Id), List<Int>>()
   for slot, block in blocks {
     for key, set in block.sets {
@@ -77,22 +78,15 @@ fn Pool.new(take blocks: List<IdBlock>, max_exceptions: Size) -> Pool {
     }
   }
 
-  Pool { owners: List.filled_by(blocks.size, slot => Int(slot)), blocks, holders, max_exceptions }
+  WideJoiner { slots: Slots.new(blocks.size), blocks, holders, max_exceptions }
 }
 
-fn Pool.has(self, slot: Int) -> Bool { @owners[slot] == slot }
-
-fn Pool.owner(self, take slot: Int) -> Int {
-  while not @has(slot) { slot = @owners[slot] }
-  slot
-}
-
-fn Pool.holders_of(self, key: Int, id: Id) -> [Int] {
+fn WideJoiner.holders_of(self, key: Int, id: Id) -> [Int] {
   @holders.get((key, id)) else panic("every member began in some block")
 }
 
 // Joins a block to the first of its partners that makes them shorter, and says whether one did.
-fn Pool.join_a_partner(edit self, slot: Int, edit steps: Int) -> Bool {
+fn WideJoiner.join_a_partner(edit self, slot: Int, edit steps: Int) -> Bool {
   for partner in @partners(slot, edit steps) {
     if steps <= 0 { break }
     group = @reached(slot, partner, edit steps) else continue
@@ -103,7 +97,7 @@ fn Pool.join_a_partner(edit self, slot: Int, edit steps: Int) -> Bool {
 }
 
 // Finds blocks that share this one's rarest members. Those that may save the most come first.
-fn Pool.partners(self, slot: Int, edit steps: Int) -> List<Int> {
+fn WideJoiner.partners(self, slot: Int, edit steps: Int) -> List<Int> {
   var shared = List<[Int]>()
   for key, set in @blocks[slot].sets {
     for id in set { shared.push(@holders_of(key, id)) }
@@ -115,7 +109,7 @@ fn Pool.partners(self, slot: Int, edit steps: Int) -> List<Int> {
     for holder in holders {
       if found.size == partner_count { break }
       steps -= 1
-      if @owner(holder) != slot { _ = found.push_unique(@owner(holder)) }
+      if @slots.owner(holder) != slot { _ = found.push_unique(@slots.owner(holder)) }
     }
   }
 
@@ -144,7 +138,7 @@ fn most_saved(a: IdBlock, b: IdBlock) -> Int {
 
 // Returns these two slots and every other that a block around them all would reach into, or none if
 // there are too many.
-fn Pool.reached(self, slot: Int, partner: Int, edit steps: Int) -> List<Int>? {
+fn WideJoiner.reached(self, slot: Int, partner: Int, edit steps: Int) -> List<Int>? {
   var group: List<Int> = [slot, partner]
   loop {
     decreases largest_join - group.size
@@ -162,7 +156,7 @@ fn Pool.reached(self, slot: Int, partner: Int, edit steps: Int) -> List<Int>? {
     for id in sets[key] {
       for holder in @holders_of(key, id) {
         steps -= 1
-        other = @owner(holder)
+        other = @slots.owner(holder)
         if group.has(other) or not reaches(sets, @blocks[other], edit steps) { continue }
         if group.size == largest_join { return none }
         group.push(other)
@@ -184,12 +178,12 @@ fn reaches(sets: [List<Id>], block: IdBlock, edit steps: Int) -> Bool {
 }
 
 // Puts one block in the first of these slots in place of them all, if that's shorter.
-fn Pool.try_join(edit self, group: [Int], edit steps: Int) -> Bool {
+fn WideJoiner.try_join(edit self, group: [Int], edit steps: Int) -> Bool {
   blocks = group.map(slot => @blocks[slot])
   block = as_one_block(blocks, @max_exceptions, edit steps) else return false
   if block.length() >= combos.length(blocks) { return false }
 
   @blocks[group[0]] = block
-  for slot in group { @owners[slot] = group[0] }
+  @slots.give(group, group[0])
   true
 }

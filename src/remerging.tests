@@ -4,7 +4,7 @@ import ./checks
 fn block(take sets: List<List<Int>>) -> Block<Int> { Block { sets, value: () } }
 
 test "a merged block takes the first one's place, whatever order their members are in" {
-  expect unite([block([[2, 1], [7]]), block([[3], [3]]), block([[1, 2], [5]])])
+  expect remerge([block([[2, 1], [7]]), block([[3], [3]]), block([[1, 2], [5]])])
     == [block([[2, 1], [7, 5]]), block([[3], [3]])]
 }
 
@@ -13,7 +13,7 @@ test "a block with an exception is left alone" {
     Block { ..block([[1, 2], [1, 2]]), exceptions: [[1, 1]] },
     block([[1, 2], [3]]),
   ]
-  expect unite(blocks) == blocks
+  expect remerge(blocks) == blocks
 }
 
 test "each merge may lead to another" {
@@ -24,7 +24,7 @@ test "each merge may lead to another" {
     strips.push(block([side, [next]]))
   }
 
-  expect unite(strips) == [block([side, side])]
+  expect remerge(strips) == [block([side, side])]
 }
 
 // Cuts a grid into blocks, and drops a few of them.
@@ -51,8 +51,8 @@ fn pieces(edit rng: Rng, key_count: Size) -> List<Block<Int>> {
 test "the pieces of a grid are fully merged, and keep their tuples" {
   var rng = random.new(each(0..200))
   blocks = pieces(edit rng, each(1..5))
-  united = unite(blocks)
-  expect checks.check_merged(united) and unite(united) == united
-  expect united.flat_map(piece => piece.tuples()).sorted()
+  merged = remerge(blocks)
+  expect checks.check_merged(merged) and remerge(merged) == merged
+  expect merged.flat_map(piece => piece.tuples()).sorted()
     == blocks.flat_map(piece => piece.tuples()).sorted()
 }
