@@ -3,7 +3,7 @@
 
 pub module
 
-part src/blocks, src/describing, src/mapping, src/ranges
+part src/blocks, src/describing, src/mapping, src/mapping_proofs, src/ranges
 
 import ./src/checks
 import ./src/input

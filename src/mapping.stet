@@ -96,13 +96,13 @@ fn map_group<K: Key + Copy + Owned, V: Equal, W: Key + Copy + Owned>(
   kept = with_value(group, value)
   if group.all(block => block.value == group[0].value) { return kept }
 
-  shortened(kept, options)
+  merged_or_refolded(kept, options)
 }
 
 // Takes blocks of one value, and returns them merged or a new fold of their tuples, whichever is
 // shorter and keeps the rules. This doesn't call `fold_rows`, since checking the rules can be half
 // of a fold's time, and only the blocks that are returned have to pass.
-fn shortened<K: Key + Copy + Owned, V: Key + Copy + Owned>(
+fn merged_or_refolded<K: Key + Copy + Owned, V: Key + Copy + Owned>(
   blocks: [Block<K, V>],
   options: Options,
 ) -> List<Block<K, V>> {
@@ -123,25 +123,54 @@ fn shortened<K: Key + Copy + Owned, V: Key + Copy + Owned>(
 
   values = values_of(blocks)
   folded = search.find_blocks(values, options)
-  merged = remerging.remerge(blocks)
-  if length(merged) > length(blocks) { panic("merging made the blocks longer") }
-
-  if length(merged) <= length(folded) {
-    own = strictest_options(blocks)
-    if checks.first_fault(merged, values, own) is none {
-      proof no_new_values(merged, blocks, values)
-      return merged
-    }
-
-    if checks.first_fault(blocks, values, own) is none | some(:unmerged) {
-      panic("the merged blocks break a rule")
-    }
+  merged = merged_again(blocks)
+  if length(merged) <= length(folded) and can_use_merged(merged, blocks, values) {
+    proof no_new_values(merged, blocks, values)
+    return merged
   }
 
   checks.enforce_rules(folded, values, options)
-  prove rules.match_values(folded, values) and rules.are_as_folded(folded)
   proof no_new_values(folded, blocks, values)
   folded
+}
+
+fn merged_again<K: Key + Copy + Owned, V: Copy + Owned>(
+  blocks: [Block<K, V>],
+) -> List<Block<K, V>> {
+  claim rules.total_size(result) <= rules.total_size(blocks)
+
+  merged = remerging.remerge(blocks)
+  if length(merged) > length(blocks) { panic("merging made the blocks longer") }
+  merged
+}
+
+// Says whether the merged blocks keep the rules. They don't if an old exception takes out a tuple
+// that now has its block's own value.
+fn can_use_merged<K: Key + Copy + Owned, V: Key + Copy + Owned>(
+  merged: [Block<K, V>],
+  blocks: [Block<K, V>],
+  values: Map<List<K>, V>,
+) -> Bool {
+  proved require rules.match_values(blocks, values)
+  claim if rules.are_sound(blocks) { result }
+  claim if result {
+    rules.match_values(merged, values) and rules.are_as_folded(merged)
+  }
+
+  claim every allowed: Options {
+    if result and rules.keep_options(blocks, allowed) { rules.keep_options(merged, allowed) }
+  }
+
+  own = strictest_options(blocks)
+  if checks.first_fault(merged, values, own) is none { return true }
+
+  // The old blocks have to be at fault too. Otherwise it's a bug in merging, which a new
+  // fold would hide, with a result that may be longer than rule 12 allows.
+  if checks.first_fault(blocks, values, own) is none | some(:unmerged) {
+    panic("the merged blocks break a rule")
+  }
+
+  false
 }
 
 fn values_of<K: Key + Copy + Owned, V: Key + Copy + Owned>(
@@ -172,83 +201,4 @@ fn with_value<K: Key + Copy + Owned, V: Equal, W: Equal + Copy + Owned>(
     value,
     wide_exceptions: block.wide_exceptions,
   })
-}
-
-spec fn is_same_shape<K: Equal, V, W>(a: Block<K, V>, b: Block<K, W>) -> Bool {
-  a.sets == b.sets and a.exceptions == b.exceptions and a.wide_exceptions == b.wide_exceptions
-}
-
-// The blocks have no more exceptions than the higher limit, and no wide ones unless either allows
-// them.
-spec fn keep_either<K, V>(blocks: [Block<K, V>], a: Options, b: Options) -> Bool {
-  rules.keep_limit(blocks, max(a.max_exceptions, b.max_exceptions))
-    and (a.wide_exceptions or b.wide_exceptions or rules.have_none_wide(blocks))
-}
-
-spec fn have_same_tuples<K: Equal, V, W>(a: [Block<K, V>], b: [Block<K, W>]) -> Bool {
-  every tuple: List<K> {
-    (any block in a { block.has(tuple) }) == any block in b { block.has(tuple) }
-  }
-}
-
-// Each of the new block's tuples is in an old one, whose value became the new block's.
-spec fn comes_from<K: Equal, V, W: Equal>(
-  mapped: Block<K, W>,
-  blocks: [Block<K, V>],
-  new_value: fn(V) -> W,
-) -> Bool {
-  every tuple: List<K> {
-    if mapped.has(tuple) {
-      any block in blocks { block.has(tuple) and new_value(block.value) == mapped.value }
-    }
-  }
-}
-
-// Each of the old block's tuples is in a new one that has this value.
-spec fn is_held_by<K: Equal, V, W: Equal>(
-  block: Block<K, V>,
-  mapped: [Block<K, W>],
-  value: W,
-) -> Bool {
-  every tuple: List<K> {
-    if block.has(tuple) {
-      any holder in mapped { holder.has(tuple) and holder.value == value }
-    }
-  }
-}
-
-proof fn no_new_values<K: Key + Copy + Owned, V: Key + Copy + Owned>(
-  made: [Block<K, V>],
-  blocks: [Block<K, V>],
-  values: Map<List<K>, V>,
-) {
-  require rules.match_values(made, values), rules.match_values(blocks, values)
-  require rules.need_every_member(made)
-  claim every block in made {
-    any other in blocks { other.value == block.value }
-  }
-}
-
-proof fn some_stay_folded<K: Key + Copy + Owned, V: Equal + Copy + Owned>(
-  blocks: [Block<K, V>],
-  is_chosen: fn(Block<K, V>) -> Bool,
-) {
-  require rules.are_as_folded(blocks)
-  claim rules.are_as_folded(blocks.filter(is_chosen))
-}
-
-// New blocks with different values came from different old ones, so they can't overlap.
-proof fn stay_folded_together<K: Key + Copy + Owned, V: Equal, W: Equal + Copy + Owned>(
-  a: [Block<K, W>],
-  b: [Block<K, W>],
-  blocks: [Block<K, V>],
-  new_value: fn(V) -> W,
-) {
-  require rules.are_as_folded(a), rules.are_as_folded(b), rules.never_overlap(blocks)
-  require every block in a + b { comes_from(block, blocks, new_value) }
-  require every x in a {
-    every y in b { x.value != y.value }
-  }
-
-  claim rules.are_as_folded(a + b)
 }
