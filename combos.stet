@@ -6,6 +6,7 @@ pub module
 part src/blocks, src/describing, src/mapping, src/mapping_proofs, src/ranges
 
 import ./src/checks
+import ./src/indexing { indexes }
 import ./src/input
 import ./src/lemmas
 import ./src/rules

@@ -55,8 +55,7 @@ fn kept_tuples<K: Key + Copy + Owned>(
   wide_exceptions: [WideException<K>],
 ) -> List<List<K>> {
   left_out = Set.of(exceptions)
-  indexes = List.filled_by(wide_exceptions.size, i => Int(i))
-  live = indexes.filter(i => wide_exceptions[i].named.size == sets.size)
+  live = indexes(wide_exceptions.size).filter(i => wide_exceptions[i].named.size == sets.size)
   var tuples = sifting.kept_tails(sets, wide_exceptions, 0, live)
   tuples.retain(tuple => not left_out.has(tuple))
   tuples

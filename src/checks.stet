@@ -5,7 +5,8 @@
 part checks/merged, checks/wide
 
 import ../combos { Block, Options, WideException, is_combination }
-import ./gaps { Gap }
+import ./regions { Region }
+import ./indexing { indexes }
 import ./labels { Catalog }
 import ./rules {
   are_all_needed, are_as_folded, are_fully_merged, are_sound, can_merge, has_proper_singles,

@@ -1,34 +1,34 @@
-// Chooses exceptions that take out just the gaps of a grid.
+// Chooses exceptions that take out just the empty cells of a grid. Each is a patch of those cells.
 
 import ./grid { Grid, Patch, spread }
 import ./ids { IdBlock }
+import ./indexing { indexes }
 
-// Grows an exception from each gap that's left, so a gap that one exception can take out gets just
-// that one. Returns none if it needs too many, or if `steps` runs out after the first.
+// Grows a patch from each empty cell that's left, so if one patch can take them all out, there's
+// just that one. Returns none if it needs too many, or if `steps` runs out after the first.
 pub fn cover(grid: Grid, max_exceptions: Size, edit steps: Int) -> IdBlock? {
   // Adding to a long key first leaves the fewest exceptions to grow.
-  keys = List
-    .filled_by(grid.axes.size, key => Int(key))
+  keys = indexes(grid.axes.size)
     .filter(key => grid.axes[key].classes.size > 1)
     .sorted_by(key => -grid.axes[key].classes.size)
 
   // `depths` counts the exceptions that take out each cell.
-  var gaps = List<Patch>(), depths = List.filled(grid.is_filled.size, u32(0))
+  var patches = List<Patch>(), depths = List.filled(grid.is_filled.size, u32(0))
   for cell, is_filled in grid.is_filled {
     if is_filled or depths[cell] > 0 { continue }
 
     // The limit may be passed for now, since some may turn out not to be needed.
-    if gaps.size >= 2 * max_exceptions or (steps < 0 and not gaps.is_empty()) { return none }
-    (gap, cells) = grow(grid, cell, keys, depths, edit steps)
+    if patches.size >= 2 * max_exceptions or (steps < 0 and not patches.is_empty()) { return none }
+    (patch, cells) = grow(grid, cell, keys, depths, edit steps)
     for taken in cells { depths[taken] += 1 }
-    gaps.push(gap)
+    patches.push(patch)
   }
 
   var needed = List<Patch>()
-  for gap in take gaps {
-    cells = grid.cells(gap)
+  for patch in take patches {
+    cells = grid.cells(patch)
     if cells.any(cell => depths[cell] == 1) {
-      needed.push(gap)
+      needed.push(patch)
     } else {
       for cell in cells { depths[cell] -= 1 }
     }
@@ -75,7 +75,7 @@ const most_simple = 3
 // whichever is named least would do for them all.
 pub fn cover_simply(grid: Grid, max_exceptions: Size) -> IdBlock? {
   covers = simple_covers(grid, grid.is_filled, min(max_exceptions, most_simple))
-  covers.map(gaps => grid.block(gaps)).min_by(block => block.length())
+  covers.map(patches => grid.block(patches)).min_by(block => block.length())
 }
 
 // Lists the ways to take out every cell that isn't done, with up to `count` more exceptions.
@@ -86,12 +86,12 @@ fn simple_covers(grid: Grid, is_done: [Bool], count: Size) -> List<List<Patch>> 
   if count == 0 { return [] }
 
   var covers = List<List<Patch>>()
-  for gap in widest_simple_gaps(grid, cell) {
+  for patch in widest_simple_patches(grid, cell) {
     var is_done_now = copy is_done
-    for taken in grid.cells(gap) { is_done_now[taken] = true }
+    for taken in grid.cells(patch) { is_done_now[taken] = true }
 
     // allow(deep-input): `count` begins at three or less.
-    for rest in simple_covers(grid, is_done_now, count - 1) { covers.push([gap] + rest) }
+    for rest in simple_covers(grid, is_done_now, count - 1) { covers.push([patch] + rest) }
   }
 
   covers
@@ -100,7 +100,7 @@ fn simple_covers(grid: Grid, is_done: [Bool], count: Size) -> List<List<Patch>> 
 // Lists the simple exceptions around an empty cell that can't free another key, which would make
 // them shorter. It lists none if there are more than three exceptions could account for: each would
 // be what some of those three make together, and they have only seven such choices.
-fn widest_simple_gaps(grid: Grid, cell: Int) -> List<Patch> {
+fn widest_simple_patches(grid: Grid, cell: Int) -> List<Patch> {
   // Each pass trades the fastest key's classes for a new top bit of the index, which says whether
   // the key is free. In the end, an entry says whether that exception would take out a filled cell.
   var is_blocked = copy grid.is_filled, bits = List<Int>()
@@ -116,18 +116,18 @@ fn widest_simple_gaps(grid: Grid, cell: Int) -> List<Patch> {
       + is_blocked.chunks(axis.classes.size).map(line => line.has(true))
   }
 
-  var gaps = List<Patch>()
+  var patches = List<Patch>()
   for freed in 0..is_blocked.size {
     if is_blocked[freed]
         or bits.any(bit => (freed | bit) != freed and not is_blocked[freed | bit]) {
       continue
     }
 
-    if gaps.size == (1 << most_simple) - 1 { return [] }
-    gaps.push(grid.patch((axis, key) => {
+    if patches.size == (1 << most_simple) - 1 { return [] }
+    patches.push(grid.patch((axis, key) => {
       if (freed & bits[key]) != 0 { axis.all_classes() } else { [axis.class_at(cell)] }
     }))
   }
 
-  gaps
+  patches
 }

@@ -1,10 +1,12 @@
-// Lays out some blocks of one value in the smallest block that surrounds them, to see its gaps.
+// Lays out some blocks of one value in the smallest block that surrounds them, to see what they
+// leave empty.
 //
 // Members that all the blocks treat alike make one class, and the grid has a cell for each
-// combination of classes. So a gap of any size is usually just a few cells.
+// combination of classes. So a wide exception of any size is usually just a few cells.
 
 import ../combos { Block, WideException, combination_count }
 import ./ids { Id, IdBlock, as_set, intern }
+import ./indexing { indexes }
 
 // A grid has to have at least one cell in this many filled, which keeps it small. Those that rule
 // 11 is about do: each of their exceptions names two keys or more, so three take out at most 3/4 of
@@ -48,8 +50,8 @@ pub fn Grid.of(blocks: [IdBlock]) -> Grid? {
     }
 
     for wide in block.wide_exceptions {
-      gap = grid.patch((axis, key) => axis.classes_of(wide.named[key] else block.sets[key]))
-      grid.mark(gap, false)
+      taken_out = grid.patch((axis, key) => axis.classes_of(wide.named[key] else block.sets[key]))
+      grid.mark(taken_out, false)
     }
   }
 
@@ -84,13 +86,13 @@ pub fn spread(edit cells: List<Int>, offsets: [Int]) {
   for edit cell in cells[..count] { cell += offsets[0] }
 }
 
-// The block that has the whole grid, with an exception for each of these gaps.
-pub fn Grid.block(self, gaps: [Patch]) -> IdBlock {
+// The block that has the whole grid, with an exception for each of these patches.
+pub fn Grid.block(self, patches: [Patch]) -> IdBlock {
   var block: IdBlock = Block { sets: @axes.map(axis => axis.set), value: () }
-  for gap in gaps {
-    named = List.filled_by(gap.size, key => @axes[key].named(gap[key]))
-    if every key in 0..gap.size { (named[key] else block.sets[key]).size == 1 } {
-      block.exceptions.push(List.filled_by(gap.size, key => @axes[key].classes[gap[key][0]][0]))
+  for patch in patches {
+    named = List.filled_by(patch.size, key => @axes[key].named(patch[key]))
+    if every key in 0..patch.size { (named[key] else block.sets[key]).size == 1 } {
+      block.exceptions.push(List.filled_by(patch.size, key => @axes[key].classes[patch[key][0]][0]))
     } else {
       block.wide_exceptions.push(WideException { named })
     }
@@ -118,7 +120,7 @@ fn Axis.of(blocks: [IdBlock], key: Size, stride: Int) -> Axis {
 
 pub fn Axis.class_at(self, cell: Int) -> Int { cell / @stride % @classes.size }
 
-pub fn Axis.all_classes(self) -> List<Int> { List.filled_by(@classes.size, class => Int(class)) }
+pub fn Axis.all_classes(self) -> List<Int> { indexes(@classes.size) }
 
 fn Axis.classes_of(self, members: [Id]) -> List<Int> {
   var classes = members.map(id => @class_of[position(@set, id)])

@@ -7,6 +7,7 @@
 
 import ../combos { Block }
 import ./ids { Id, SetId, SetTable, as_set, intern }
+import ./indexing { indexes }
 import ./merging
 import ./slots { Slots }
 
@@ -20,26 +21,26 @@ type Remerger {
   cells: List<SetId> = [],
 }
 
-// What the passes along one key have seen. `by_others` finds a slot by its sets for the other keys.
-type Index { by_others: Map<List<SetId>, Int> = Map(), seen_count: Int = 0 }
+// How far the passes along one key have got. `by_others` finds a slot by its sets for the other
+// keys.
+type Progress { by_others: Map<List<SetId>, Int> = Map(), seen_count: Int = 0 }
 
 // The blocks have to have one value and one number of keys. A merged block takes the place of the
 // first that went into it, and the rest are left as they are.
 pub fn remerge<K: Key + Copy + Owned, V: Copy + Owned>(blocks: [Block<K, V>]) -> List<Block<K, V>> {
-  var remerger = Remerger.of(blocks), indexes = List.filled(remerger.key_count, Index {})
-  while indexes.any(index => index.seen_count < remerger.slots.count()) {
-    for key, edit index in indexes {
+  var remerger = Remerger.of(blocks), by_key = List.filled(remerger.key_count, Progress {})
+  while by_key.any(progress => progress.seen_count < remerger.slots.count()) {
+    for key, edit progress in by_key {
       remerger.merge_along(
         key,
-        edit index,
+        edit progress,
         slot => slot >= blocks.size or not blocks[slot].has_exceptions(),
       )
     }
   }
 
   remerger.slots.shorten_chains()
-  List
-    .filled_by(blocks.size, slot => Int(slot))
+  indexes(blocks.size)
     .group_by(slot => remerger.slots.owner(slot))
     .map((_, group) => merged_block(blocks, group))
 }
@@ -61,18 +62,18 @@ fn Remerger.of<K: Key + Copy + Owned, V>(blocks: [Block<K, V>]) -> Remerger {
 
 fn Remerger.cells_of(self, slot: Int) -> [SetId] { @cells[slot * @key_count..][..@key_count] }
 
-fn Remerger.merge_along(edit self, key: Size, edit index: Index, can_merge: fn(Int) -> Bool) {
+fn Remerger.merge_along(edit self, key: Size, edit progress: Progress, can_merge: fn(Int) -> Bool) {
   var partners = Map<Int, List<Int>>(), others = List<SetId>()
-  for slot in index.seen_count..@slots.count() {
+  for slot in progress.seen_count..@slots.count() {
     if not @slots.is_live(slot) or not can_merge(slot) { continue }
     merging.set_others(edit others, @cells_of(slot), key)
 
-    edit first = index.by_others.get_or_insert(others, slot)
+    edit first = progress.by_others.get_or_insert(others, slot)
     if not @slots.is_live(first) { first = slot }
     if first != slot { partners.get_or_insert(first, []).push(slot) }
   }
 
-  index.seen_count = @slots.count()
+  progress.seen_count = @slots.count()
   for first, rest in partners { @merge([first] + rest, key) }
 }
 

@@ -6,6 +6,7 @@
 // earlier members, and is known by its index.
 
 import ../combos { WideException }
+import ./indexing { holders_by_member }
 
 // Lists the tails from this key on that no live exception matches. The last key changes fastest.
 pub fn kept_tails<K: Key + Copy + Owned>(
@@ -193,30 +194,13 @@ fn namings<K: Key + Copy + Owned>(
     }
   }
 
-  var by_member = Map<K, List<Int>>()
-  for done, i in live {
-    invariant every member: K {
-      every j: Int {
-        (by_member.get(member) is some(naming) and naming.has(j))
-          == (live[..done].has(j) and names(exceptions[j], key, member))
-      }
-    }
-
-    members = exceptions[i].named[key] else continue
-    for at, added in members {
-      invariant every member: K {
-        every j: Int {
-          (by_member.get(member) is some(naming) and naming.has(j))
-            == ((live[..done].has(j) and names(exceptions[j], key, member))
-              or (j == i and members[..at].has(member)))
-        }
-      }
-
-      by_member.get_or_insert(added, []).push(i)
-    }
-  }
-
+  by_member = holders_by_member(live, i => named_members(exceptions[i], key))
   set.map(member => by_member.get(member) else [])
+}
+
+// There are none if the key is free.
+fn named_members<K>(wide: WideException<K>, key: Size) -> [K] {
+  if wide.named[key] is some(members) { members[..] } else { [] }
 }
 
 pub spec fn are_in_shape<K>(sets: [List<K>], exceptions: [WideException<K>], live: [Int]) -> Bool {

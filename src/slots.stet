@@ -1,12 +1,12 @@
 // Keeps track of which blocks have been taken in by which others, as they're merged or joined.
 
+import ./indexing { indexes }
+
 // Each block is known by its slot. `owners` leads from a slot to the one whose block took it in, or
 // to itself.
 pub type Slots { owners: List<Int> }
 
-pub fn Slots.new(count: Size) -> Slots {
-  Slots { owners: List.filled_by(count, slot => Int(slot)) }
-}
+pub fn Slots.new(count: Size) -> Slots { Slots { owners: indexes(count) } }
 
 pub fn Slots.count(self) -> Size { @owners.size }
 

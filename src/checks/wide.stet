@@ -67,21 +67,21 @@ fn check_overlaps<K: Key + Copy + Owned, V>(block: Block<K, V>) -> Bool {
   claim result == are_all_needed(block)
 
   all = as_all_wide(block)
-  indexes = List.filled_by(all.size, i => Int(i))
-  needed = sifting.lone_matches(block.sets, all, 0, indexes)
+  live = indexes(all.size)
+  needed = sifting.lone_matches(block.sets, all, 0, live)
   spec count = block.wide_exceptions.size
-  prove every j in 0..all.size { indexes[j] == j and indexes.has(j) }
+  prove every j in 0..all.size { live[j] == j and live.has(j) }
   prove every tuple in block.exceptions {
-    any j in indexes { j >= count and sifting.matches_tail(all, j, 0, tuple) }
+    any j in live { j >= count and sifting.matches_tail(all, j, 0, tuple) }
   } by {
     if block.exceptions.find(tuple) is some(at) {
-      prove indexes.has(count + at) and sifting.matches_tail(all, count + at, 0, tuple)
+      prove live.has(count + at) and sifting.matches_tail(all, count + at, 0, tuple)
     }
   }
 
   prove every i in 0..count {
     every tuple: List<K> {
-      sifting.is_lone_match(block.sets, all, 0, indexes, i, tuple)
+      sifting.is_lone_match(block.sets, all, 0, live, i, tuple)
         == is_taken_out_only_by(block, i, tuple)
     }
   }
@@ -91,12 +91,12 @@ fn check_overlaps<K: Key + Copy + Owned, V>(block: Block<K, V>) -> Bool {
     needed.has(count + at) == not takes_out_widely(block, block.exceptions[at])
   } by {
     prove every tuple: List<K> {
-      sifting.is_lone_match(block.sets, all, 0, indexes, count + at, tuple)
+      sifting.is_lone_match(block.sets, all, 0, live, count + at, tuple)
         == (tuple == block.exceptions[at] and not takes_out_widely(block, tuple))
     }
   }
 
-  indexes.all(i => needed.has(i))
+  live.all(i => needed.has(i))
 }
 
 // Lists a block's wide exceptions, and then its single ones in the same form.
@@ -184,29 +184,30 @@ fn take_out_any<K: Key + Copy + Owned, V>(blocks: [Block<K, V>], tuples: [List<K
     any tuple in tuples { takes_out_widely(block, tuple) }
   }
 
-  var all = List<Gap<K>>()
+  var all = List<Region<K>>()
   for at, block in blocks {
     invariant every tuple: List<K> {
-      (any gap in all { is_combination(gap, tuple) })
+      (any region in all { is_combination(region, tuple) })
         == any done in blocks[..at] { takes_out_widely(done, tuple) }
     }
 
-    all.append(gaps_of(block))
+    all.append(regions_of(block))
   }
 
-  gaps.have_any(all, tuples)
+  regions.have_any(all, tuples)
 }
 
-fn gaps_of<K: Equal + Copy + Owned, V>(block: Block<K, V>) -> List<Gap<K>> {
+// What each of the block's wide exceptions takes out.
+fn regions_of<K: Equal + Copy + Owned, V>(block: Block<K, V>) -> List<Region<K>> {
   proved require every wide in block.wide_exceptions { is_wide(wide, block.sets) }
   claim every tuple: List<K> {
-    (any gap in result { is_combination(gap, tuple) }) == takes_out_widely(block, tuple)
+    (any region in result { is_combination(region, tuple) }) == takes_out_widely(block, tuple)
   }
 
-  block.wide_exceptions.map(wide => gap_of(wide, block.sets))
+  block.wide_exceptions.map(wide => region_of(wide, block.sets))
 }
 
-fn gap_of<K: Equal + Copy + Owned>(wide: WideException<K>, sets: [List<K>]) -> Gap<K> {
+fn region_of<K: Equal + Copy + Owned>(wide: WideException<K>, sets: [List<K>]) -> Region<K> {
   proved require is_wide(wide, sets)
   claim every tuple: List<K> {
     is_combination(result, tuple) == (is_combination(sets, tuple) and wide.matches(tuple))

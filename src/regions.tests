@@ -9,7 +9,7 @@ test "a tuple is found just if trying every pair would find it" {
   })
 
   tuples = List.filled_by(40, _ => List.filled_by(key_count, _ => members[rng.below(5)]))
-  outside = tuples.filter(tuple => not drawn.any(gap => is_combination(gap, tuple)))
+  outside = tuples.filter(tuple => not drawn.any(region => is_combination(region, tuple)))
   for tuple in tuples {
     expect have_any(drawn, outside + [tuple]) == not outside.has(tuple)
   }
