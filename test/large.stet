@@ -1,13 +1,13 @@
 // A million rows with several values get an answer from the built package. Each fold checks its own
 // result against the rules, and panics if it breaks one.
 
-import combos { Block, Row }
+import combos { Row }
 import random
+import ./support/inputs { grid }
 
 fn main() -> u8 {
   var rng = random.new(1)
-  grid = Block { sets: List.filled(3, List.filled_by(100, n => Int(n))), value: () }
-  rows = grid.tuples()
+  rows = grid([100, 100, 100])
     .filter(_ => rng.below(200) > 0)
     .map(keys => Row { keys, value: if rng.below(200) == 0 { 9 } else { keys[0] % 4 } })
 

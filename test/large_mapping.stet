@@ -1,9 +1,10 @@
 // Adding one to the values of a million rows takes time by their blocks' length.
 
 import combos { Block, Row }
+import ./support/inputs { numbers }
 
 fn main() -> u8 {
-  sets = List.filled(3, List.filled_by(100, n => n + 1))
+  sets = List.filled(3, numbers(1, 100))
   rows = Block { sets, value: () }.tuples()
     .map(keys => Row { keys, value: if keys[0] <= 50 { 1 } else { 2 } })
 

@@ -1,9 +1,10 @@
 // A million rows with three wide gaps become one block.
 
 import combos { Block, Options, WideException }
+import ./support/inputs { numbers }
 
 fn main() -> u8 {
-  sets = List.filled(3, List.filled_by(100, n => n + 1))
+  sets = List.filled(3, numbers(1, 100))
   given = Block { sets, value: () }.tuples()
     .filter(keys => keys[..2] != [1, 2] and keys[1..] != [3, 4] and (keys[0], keys[2]) != (5, 6))
 

@@ -1,9 +1,8 @@
 // Giving new values takes at most about twice as long as expanding and folding again.
 
-import combos { Block, Options }
-import random
-import ./support/inputs { Rows, fold, numbers, paired_options, row }
-import ./support/timing
+import combos { Block, Options, Row }
+import ./support/inputs { Rows, as_text, grid, numbers, paired_options, scattered, tangle }
+import ./support/timing { fold }
 
 const one_order = Options { max_orders: 1 }
 const quickest = Options { max_orders: 1, max_exceptions: 0 }
@@ -22,42 +21,28 @@ fn one_price_costs_little(name: Str, blocks: [Block<Text, Int>], options: Option
   )
 }
 
-// Rows of thirty keys, each of which differs from an earlier one along one key.
-fn tangle() -> Rows {
-  var rng = random.new(1), tuples = Set.of([List.filled(30, 0)])
-  while tuples.size < 10_000 {
-    var keys = copy tuples.key_at(rng.below(tuples.size))
-    keys[rng.below(30)] = rng.below(5)
-    tuples.add(keys)
+// A tangle with about a tenth of its rows on sale.
+fn tangled_sale() -> Rows<Int> {
+  var rows = tangle(10_000)
+  for at, edit row in rows {
+    row.value = if at <= 2 or at % 10 == 0 { 9 } else { 20 }
   }
 
-  List.filled_by(
-    tuples.size,
-    at => row(tuples.key_at(at), if at <= 2 or at % 10 == 0 { 9 } else { 20 }),
-  )
-}
-
-// Some of a grid's tuples, chosen at random, each with one of `value_count` values.
-fn scattered(sizes: [Int], percent: Int, value_count: Int) -> Rows {
-  var rng = random.new(1)
-  Block { sets: sizes.map(size => numbers(size)), value: () }.tuples()
-    .filter(_ => rng.below(100) < percent)
-    .map(keys => row(keys, rng.below(value_count)))
+  rows
 }
 
 // A square that grew by a row and a column in turn, each at a new price, so that each merge leads
 // to just one more. Beside it are many rows that can't be merged.
-fn grown_square() -> Rows {
-  square = Block { sets: [numbers(400), numbers(400)], value: () }.tuples()
-  square.map(keys => row(keys, max(2 * keys[0], 2 * keys[1] + 1)))
-    + numbers(40_000).map(n => row([400 + n, 400 + n], 0))
+fn grown_square() -> Rows<Int> {
+  grid([400, 400]).map(keys => Row { keys, value: max(2 * keys[0], 2 * keys[1] + 1) })
+    + numbers(400, 40_000).map(n => Row<Int, Int> { keys: [n, n], value: 0 })
 }
 
 fn main() -> u8 {
-  stores = fold(paired_options(15, 300, (product, store) => product + [store]), wide)
+  stores = fold(as_text(paired_options(15, 300, (product, store) => product + [store])), wide)
   var verdicts: List<Bool> = [
-    one_price_costs_little("thirty keys", fold(tangle(), one_order), one_order),
-    one_price_costs_little("a grown square", fold(grown_square(), quickest), quickest),
+    one_price_costs_little("thirty keys", fold(as_text(tangled_sale()), one_order), one_order),
+    one_price_costs_little("a grown square", fold(as_text(grown_square()), quickest), quickest),
     one_price_costs_little("stores with wide exceptions", stores, wide),
     one_price_costs_little("those stores, with the quickest options", stores, quickest),
   ]
@@ -65,7 +50,7 @@ fn main() -> u8 {
   shapes: List<List<Int>> = [[300, 300], [40, 40, 40], List.filled(6, 6)]
   for sizes in shapes {
     for (percent, value_count) in [(99, 2), (50, 20), (100, 1 << 40)] {
-      blocks = fold(scattered(sizes, percent, value_count), one_order)
+      blocks = fold(as_text(scattered(sizes, percent, value_count)), one_order)
       verdicts.push(one_price_costs_little("{percent}% of {sizes}", blocks, quickest))
     }
   }

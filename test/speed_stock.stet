@@ -1,10 +1,11 @@
 // With a high limit, the order of the rows makes little difference to a fold's time.
 
-import combos { Block, Options }
+import combos { Options, Row }
 import random { Rng }
-import ./support/timing
+import ./support/inputs { Rows, as_text, numbers, of_one_value }
+import ./support/timing { fold, folds_within }
 
-fn numbers(from: Int, count: Size) -> List<Int> { List.filled_by(count, n => from + n) }
+const high_limit = Options { max_exceptions: 1_000_000 }
 
 // Each store has the first few of 300 products, the last one, and some others at random.
 table Store | first_count: Size | other_count: Size {
@@ -15,7 +16,7 @@ table Store | first_count: Size | other_count: Size {
 
 // Lists (store, product) by store. A complete store's block can take in each usual one's, and no
 // two usual ones can be joined.
-fn stock(stores: [Store]) -> List<List<Int>> {
+fn stock(stores: [Store]) -> Rows<Int> {
   var rng = random.new(1), tuples = List<List<Int>>()
   for number, store in stores {
     var others = copy numbers(0, 299)[store.first_count..]
@@ -24,30 +25,19 @@ fn stock(stores: [Store]) -> List<List<Int>> {
     for product in products { tuples.push([number, product]) }
   }
 
-  tuples
+  of_one_value(tuples)
 }
 
-fn as_text(tuples: [List<Int>]) -> List<List<Text>> { tuples.map(keys => keys.map(key => "{key}")) }
-
-fn fold(tuples: [List<Text>]) -> List<Block<Text>> {
-  combos.fold(tuples, Options { max_exceptions: 1_000_000 }) catch _ { panic("each is a pair") }
-}
-
-fn is_within(most: F64, name: Str, tuples: [List<Text>], baseline: [List<Text>]) -> Bool {
-  timing.is_within(most, name, () => fold(tuples), () => fold(baseline))
-}
-
-fn is_no_longer(most: Int, name: Str, tuples: [List<Text>]) -> Bool {
-  length = combos.length(fold(tuples))
+fn is_no_longer(most: Int, name: Str, rows: [Row<Int, Int>]) -> Bool {
+  length = combos.length(fold(as_text(rows), high_limit))
   Console.print("{name}: a length of {length}, and {most} is allowed")
   length <= most
 }
 
 fn stock_can_be_listed_by_product() -> Bool {
-  tuples = stock(List.filled(20, Store.small) + List.filled(2500, Store.usual) + [Store.complete])
-  by_store = as_text(tuples)
-  by_product = as_text(tuples.sorted_by(keys => keys[1]))
-  is_within(3.0, "stock by product against by store", by_product, by_store)
+  by_store = stock(List.filled(20, Store.small) + List.filled(2500, Store.usual) + [Store.complete])
+  by_product = by_store.sorted_by(row => row.keys[1])
+  folds_within(3.0, "stock by product against by store", by_product, by_store, high_limit)
     and is_no_longer(479_262, "stock by store", by_store)
     and is_no_longer(479_262, "stock by product", by_product)
 }
@@ -68,16 +58,21 @@ fn drawn_stores(edit rng: Rng) -> List<Store> {
 // No way to sort the rows takes much longer than leaving them in no order.
 fn rows_can_be_in_any_order(seed: u64) -> Bool {
   var rng = random.new(seed)
-  var tuples = stock(drawn_stores(edit rng))
-  by_store = as_text(tuples)
-  by_product = as_text(tuples.sorted_by(keys => keys[1]))
-  rng.shuffle(edit tuples)
-  shuffled = as_text(tuples)
+  by_store = stock(drawn_stores(edit rng))
+  by_product = by_store.sorted_by(row => row.keys[1])
+  var shuffled = copy by_store
+  rng.shuffle(edit shuffled)
 
   [("store", by_store), ("product", by_product)].all(((key, sorted)) => {
     backward = sorted.reversed()
-    is_within(3.0, "stock {seed} by {key} against shuffled", sorted, shuffled)
-      and is_within(3.0, "stock {seed} backward by {key} against shuffled", backward, shuffled)
+    folds_within(3.0, "stock {seed} by {key} against shuffled", sorted, shuffled, high_limit)
+      and folds_within(
+        3.0,
+        "stock {seed} backward by {key} against shuffled",
+        backward,
+        shuffled,
+        high_limit,
+      )
   })
 }
 

@@ -2,19 +2,13 @@
 
 import combos { Options }
 import random
-import ./support/inputs { Rows, fold, numbers, paired_options }
-import ./support/timing
-
-const wide = Options { wide_exceptions: true }
-
-fn wide_costs_little(name: Str, rows: Rows) -> Bool {
-  timing.is_within(3.0, name, () => fold(rows, wide), () => fold(rows, Options {}))
-}
+import ./support/inputs { as_text, numbers, paired_options }
+import ./support/timing { fold, wide_costs_little }
 
 fn each_store_gets_one_block() -> Bool {
   rows = paired_options(15, 1200, (product, store) => product + [store])
   rows.size == 1_009_200
-    and combos.length(fold(rows, wide)) <= 141_600
+    and combos.length(fold(as_text(rows), Options { wide_exceptions: true })) <= 141_600
     and wide_costs_little("1,200 stores", rows)
 }
 
@@ -22,12 +16,12 @@ fn each_store_gets_one_block() -> Bool {
 // few. Its number is written as `digit_count` keys. The keys and the rows are in no order.
 fn stores_may_differ(member_count: Size, base: Int, digit_count: Size) -> Bool {
   var rng = random.new(u64(member_count + digit_count))
-  var members = List.filled(600, List.filled(4, numbers(member_count)))
+  var members = List.filled(600, List.filled(4, numbers(0, member_count)))
   for edit sets in members {
     for edit set in sets { rng.shuffle(edit set) }
   }
 
-  var order = numbers(4 + digit_count)
+  var order = numbers(0, 4 + digit_count)
   rng.shuffle(edit order)
   var rows = paired_options(11, members.size, (product, store) => {
     keys = List.filled_by(4, key => members[store][key][product[key]])

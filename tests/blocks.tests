@@ -1,6 +1,7 @@
 import combos { Block, WideException }
 import random
-import ./helpers { all_combinations, numbers, takes_out }
+import ../test/support/inputs { numbers }
+import ./helpers { all_combinations, takes_out }
 
 fn shirts() -> Block<Text, Int> {
   Block { sets: [["S", "M"], ["red", "blue"]], exceptions: [["M", "red"]], value: 12 }

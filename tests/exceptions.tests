@@ -1,6 +1,7 @@
 import combos { Block, Options, Row }
 import random
-import ./helpers { all_combinations, expect_rules, numbers, spelled, tuples }
+import ../test/support/inputs { numbers }
+import ./helpers { all_combinations, expect_rules, spelled, tuples }
 
 fn all_but_one() -> List<List<Char>> { tuples("ax ay az bx by bz cx cy") }
 

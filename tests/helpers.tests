@@ -21,8 +21,6 @@ pub fn all_combinations(sets: [List<Int>]) -> List<List<Int>> {
   first.flat_map(member => rests.map(rest => [member] + rest))
 }
 
-pub fn numbers(from: Int, count: Size) -> List<Int> { List.filled_by(count, n => from + n) }
-
 pub fn takes_out(wide: WideException<Int>, keys: [Int]) -> Bool {
   for key, entry in wide.named {
     if entry is some(members) and not members.has(keys[key]) { return false }

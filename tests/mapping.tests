@@ -1,7 +1,8 @@
 // Giving folded blocks new values.
 
 import combos { Block, Column, Options, Row, length, map_values, whole_number }
-import ./helpers { all_combinations, numbers, tuples }
+import ../test/support/inputs { numbers }
+import ./helpers { all_combinations, tuples }
 
 const sizes: List<Text> = ["XS", "S", "M", "L", "XL"]
 

@@ -1,6 +1,7 @@
 import combos { Options, Row }
 import random
-import ./helpers { all_combinations, expect_rules, numbers, spelled, tuples }
+import ../test/support/inputs { numbers }
+import ./helpers { all_combinations, expect_rules, spelled, tuples }
 
 test "the better order is found, whichever key comes first" {
   expect spelled(combos.fold(tuples("a1 a2 a3 b3 b4 b5"))) == ["a*123", "b*345"]

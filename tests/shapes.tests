@@ -3,7 +3,8 @@
 
 import combos { Block, Options, Row }
 import random { Rng }
-import ./helpers { all_combinations, expect_mapped, expect_rules, numbers, tuples }
+import ../test/support/inputs { numbers }
+import ./helpers { all_combinations, expect_mapped, expect_rules, tuples }
 
 // Folds with several options, and compares each result with the one that has no exceptions.
 fn expect_answers(edit rng: Rng, values: Map<List<Int>, Int>) {

@@ -2,7 +2,8 @@
 
 import combos { Block, Options, Row, WideException }
 import random { Rng }
-import ./helpers { all_combinations, expect_rules, numbers, takes_out }
+import ../test/support/inputs { numbers }
+import ./helpers { all_combinations, expect_rules, takes_out }
 
 // For each key, the members that a gap has.
 type Gap = List<List<Int>>
