@@ -2,15 +2,13 @@
 
 import combos { Block, Column, Options, Row, WideException, whole_number }
 import random
+import ./shop { counted, sizes }
 
-const sizes: List<Text> = ["XS", "S", "M", "L", "XL", "XXL"]
 const colors: List<Text> = ["red", "green", "blue", "black", "white", "navy", "grey", "pink"]
 const wide = Options { wide_exceptions: true }
 
 const whole =
   "size XS..XXL; color red, green, blue, black, white, navy, grey, pink; warehouse 1..20"
-
-fn counted(from: Int, to: Int) -> List<Text> { List.filled_by(to - from + 1, n => "{from + n}") }
 
 fn grid(take sets: List<List<Text>>) -> List<List<Text>> { Block { sets, value: () }.tuples() }
 
@@ -19,13 +17,7 @@ fn catalog_without(is_gap: fn(Str, Str, Str) -> Bool) -> List<List<Text>> {
 }
 
 fn catalog_lines<V>(blocks: [Block<Text, V>]) -> List<Text> {
-  columns: List<Column<Text>> = [
-    Column.listed("size", sizes),
-    Column.plain("color"),
-    Column.numbered("warehouse", whole_number),
-  ]
-
-  blocks.map(block => block.describe(columns))
+  blocks.map(block => block.describe(shop.columns()))
 }
 
 fn with_three_gaps() -> List<List<Text>> {

@@ -1,14 +1,7 @@
 import combos { Block, Column, WideException, whole_number }
 import sim
 import tasks
-
-fn columns() -> List<Column<Text>> {
-  [
-    Column.listed("size", ["S", "M", "L", "XL", "XXL"]),
-    Column.plain("color"),
-    Column.numbered("warehouse", whole_number),
-  ]
-}
+import ./shop { columns }
 
 test "ordered keys are shown as ranges, and exceptions come last" {
   block = Block<Text> {

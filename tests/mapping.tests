@@ -1,8 +1,9 @@
 // Giving folded blocks new values.
 
-import combos { Block, Column, Options, Row, length, map_values, whole_number }
+import combos { Block, Options, Row, length, map_values }
 import ../test/support/inputs { numbers }
 import ./helpers { all_combinations, tuples }
+import ./shop { columns, counted }
 
 const sizes: List<Text> = ["XS", "S", "M", "L", "XL"]
 
@@ -11,7 +12,7 @@ fn priced(
   warehouse_count: Size,
   price: fn(Str, Str, Str) -> Int?,
 ) -> List<Row<Text, Int>> {
-  sets.push(List.filled_by(warehouse_count, n => "{n + 1}"))
+  sets.push(counted(1, warehouse_count))
   Block { sets, value: () }.tuples()
     .filter_map(keys => price(keys[0], keys[1], keys[2]).map(value => Row { keys, value }))
 }
@@ -41,13 +42,7 @@ table pink_price(size: Str, color: Str, warehouse: Str) -> Int? {
 }
 
 fn lines<V: Shown>(blocks: [Block<Text, V>]) -> List<Text> {
-  columns: List<Column<Text>> = [
-    Column.listed("size", sizes),
-    Column.plain("color"),
-    Column.numbered("warehouse", whole_number),
-  ]
-
-  blocks.map(block => "{block.value}: {block.describe(columns[..block.sets.size])}")
+  blocks.map(block => "{block.value}: {block.describe(columns()[..block.sets.size])}")
 }
 
 fn price_list_at<V: Shown>(values: [V]) -> List<Text> {
