@@ -124,7 +124,8 @@ test "exceptions may overlap, but one that the others cover is caught" {
   expect not check_proper_wide(Block { ..with_wide([[[1], [1, 2]]]), exceptions: [[1, 2]] })
 }
 
-test "a wide exception may take out another value, but not its block's own, among few rows or many" {
+test "a wide exception may take out another value, but not its block's own" {
+  // Rows of its value that are outside the block make no difference.
   var values = Map.of(List.filled_by(each(0, 1000), n => n + 4), n => ([1, n].list(), 0))
   values[[1, 2]] = 9
   expect check_wide_exceptions([with_wide([[[1], []]])], values)

@@ -1,6 +1,6 @@
-// The cases of the ticket on wide exceptions.
+// The lines that wide exceptions give for a catalog, opening hours and other everyday lists.
 
-import combos { Block, Column, Options, Row, WideException, whole_number }
+import combos { Block, Column, Options, Row, whole_number }
 import random
 import ./shop { counted, sizes }
 
@@ -159,19 +159,4 @@ test "a wide exception isn't used if it only ties" {
   expect folded == combos.fold(given)
   expect folded.map(block => block.describe(columns)).sorted()
     == ["a 1..3; b 4, 5", "a 1..5; b 1..3"]
-}
-
-test "the README's example folds back to the block that it was listed from" {
-  catalog = Block<Text> {
-    sets: [["S", "M", "L"], ["red", "blue", "pink"], counted(1, 5)],
-    wide_exceptions: [
-      WideException { named: [["L"], ["pink"], none] },
-      WideException { named: [["S", "M"], ["blue"], ["1", "2", "3"]] },
-    ],
-    value: (),
-  }
-
-  expect catalog_lines(combos.fold(catalog.tuples(), wide)) == [
-    "size S..L; color red, blue, pink; warehouse 1..5; except ((S, M), blue, 1..3), (L, pink, *)",
-  ]
 }

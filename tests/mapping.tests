@@ -1,8 +1,10 @@
 // Giving folded blocks new values.
 
 import combos { Block, Options, Row, length, map_values }
+import random
 import ../test/support/inputs { numbers }
-import ./helpers { all_combinations, tuples }
+import ./drawing { interlocked, notched, patches, tangle }
+import ./helpers { all_combinations, expect_mapped, tuples }
 import ./shop { columns, counted }
 
 const sizes: List<Text> = ["XS", "S", "M", "L", "XL"]
@@ -290,4 +292,34 @@ test "a merged block has its members in the order in which the old blocks had th
   ])
 
   expect repriced(before, 24, 20) == [Block { sets: [["L", "M", "S"], ["red"]], value: 20 }]
+}
+
+test "new values keep the rules, and change blocks only for a rule or a shorter result" {
+  var rng = random.new(each(0..400))
+  key_count = 1 + rng.below(5)
+  values = match each(0..4) {
+    0 => notched(edit rng, key_count)
+    1 => patches(edit rng, key_count)
+    2 => interlocked(edit rng, key_count)
+    else => tangle(edit rng, key_count, 5)
+  }
+
+  var rows = values.map((keys, value) => Row { keys, value })
+  rng.shuffle(edit rows)
+  options = Options { max_exceptions: rng.below(5), wide_exceptions: rng.below(2) == 0 }
+  folded = combos.fold_rows(rows, options)
+  for value_count in [1, 2, 5] {
+    new_values = List.filled_by(5, _ => Int(rng.below(value_count)))
+    mapped = combos.map_values(folded, value => new_values[value])
+    expect_mapped(rows, folded, options, new_values, none, mapped)
+
+    new_options = Options {
+      max_exceptions: rng.below(5),
+      max_orders: [1, 24][rng.below(2)],
+      wide_exceptions: rng.below(2) == 0,
+    }
+
+    with_options = combos.map_values(folded, value => new_values[value], new_options)
+    expect_mapped(rows, folded, options, new_values, new_options, with_options)
+  }
 }

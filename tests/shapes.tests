@@ -3,8 +3,8 @@
 
 import combos { Block, Options, Row }
 import random { Rng }
-import ../test/support/inputs { numbers }
-import ./helpers { all_combinations, expect_mapped, expect_rules, tuples }
+import ./drawing { notched, patches, tangle }
+import ./helpers { all_combinations, expect_rules, tuples }
 
 // Folds with several options, and compares each result with the one that has no exceptions.
 fn expect_answers(edit rng: Rng, values: Map<List<Int>, Int>) {
@@ -36,82 +36,6 @@ fn expect_wide_answer(rows: [Row<Int, Int>], without: [Block<Int, Int>], options
   }
 }
 
-// Grids that overlap, each with one of five values and a few holes or odd values.
-fn patches(edit rng: Rng, key_count: Size) -> Map<List<Int>, Int> {
-  var values = Map<List<Int>, Int>()
-  var sets = List.filled(key_count, [0].list())
-  for _ in 0..1 + rng.below(5) {
-    // Each grid keeps a corner of the one before, and spreads along up to three keys.
-    sets = sets.map(set => [set[rng.below(set.size)]].list())
-    for _ in 0..3 {
-      from = rng.below(3)
-      sets[rng.below(key_count)] = List.filled_by(2 + rng.below(3), n => from + n)
-    }
-
-    value = rng.below(5)
-    for keys in all_combinations(sets) {
-      match rng.below(16) {
-        0 => {}
-        1 => values[keys] = rng.below(5)
-        else => values[keys] = value
-      }
-    }
-  }
-
-  values
-}
-
-// Tuples that each differ from an earlier one along one key, so that many key orders compete.
-fn tangle(edit rng: Rng, key_count: Size, value_count: Int) -> Map<List<Int>, Int> {
-  var values = Map.of_pairs([(List.filled(key_count, 0), 0)])
-  for _ in 0..rng.below(80) {
-    var keys = copy values.keys()[rng.below(values.size)]
-    keys[rng.below(key_count)] = rng.below(3)
-    values[keys] = rng.below(value_count)
-  }
-
-  values
-}
-
-// Grids that overlap, each with some large gaps, and with one of two values.
-fn notched(edit rng: Rng, key_count: Size) -> Map<List<Int>, Int> {
-  var values = Map<List<Int>, Int>()
-  for _ in 0..1 + rng.below(3) {
-    sets = List.filled_by(key_count, _ => numbers(rng.below(3), 1 + rng.below(4)))
-    value = Int(rng.below(4) == 0)
-    for keys in all_combinations(sets) { values[keys] = value }
-    for _ in 0..rng.below(5) {
-      gap = sets.map(set => if rng.below(3) == 0 {
-        set
-      } else {
-        set.filter(_ => rng.below(2) == 0)
-      })
-
-      for keys in all_combinations(gap) { _ = values.swap_remove(keys) }
-    }
-  }
-
-  values
-}
-
-// Grids that share members but no tuples, each cut in two values. A fold that doesn't know where
-// they came from tends to cut them up further.
-fn interlocked(edit rng: Rng, key_count: Size) -> Map<List<Int>, Int> {
-  var values = Map<List<Int>, Int>()
-  for _ in 0..6 {
-    sets = List.filled_by(key_count, _ => numbers(rng.below(4), 1 + rng.below(3)))
-    grid = all_combinations(sets)
-    if grid.any(keys => values.has(keys)) { continue }
-
-    (key, first, rest) = (rng.below(key_count), rng.below(5), rng.below(5))
-    for keys in grid {
-      values[keys] = if keys[key] == sets[key][0] { first } else { rest }
-    }
-  }
-
-  values
-}
-
 test "grids with large gaps get an answer" (seed: u64) {
   var rng = random.new(seed)
   key_count = 2 + rng.below(4)
@@ -128,36 +52,6 @@ test "tangles of several values get an answer, with up to 12 keys" (seed: u64) {
   var rng = random.new(seed)
   (key_count, value_count) = (1 + rng.below(12), 1 + rng.below(4))
   expect_answers(edit rng, tangle(edit rng, key_count, value_count))
-}
-
-test "new values keep the rules, and change blocks only for a rule or a shorter result" {
-  var rng = random.new(each(0..400))
-  key_count = 1 + rng.below(5)
-  values = match each(0..4) {
-    0 => notched(edit rng, key_count)
-    1 => patches(edit rng, key_count)
-    2 => interlocked(edit rng, key_count)
-    else => tangle(edit rng, key_count, 5)
-  }
-
-  var rows = values.map((keys, value) => Row { keys, value })
-  rng.shuffle(edit rows)
-  options = Options { max_exceptions: rng.below(5), wide_exceptions: rng.below(2) == 0 }
-  folded = combos.fold_rows(rows, options)
-  for value_count in [1, 2, 5] {
-    new_values = List.filled_by(5, _ => Int(rng.below(value_count)))
-    mapped = combos.map_values(folded, value => new_values[value])
-    expect_mapped(rows, folded, options, new_values, none, mapped)
-
-    new_options = Options {
-      max_exceptions: rng.below(5),
-      max_orders: [1, 24][rng.below(2)],
-      wide_exceptions: rng.below(2) == 0,
-    }
-
-    with_options = combos.map_values(folded, value => new_values[value], new_options)
-    expect_mapped(rows, folded, options, new_values, new_options, with_options)
-  }
 }
 
 // Past 63 keys, the combinations of two members each are too many for an Int to count.
