@@ -164,8 +164,8 @@ fn can_use_merged<K: Key + Copy + Owned, V: Key + Copy + Owned>(
   own = strictest_options(blocks)
   if checks.first_fault(merged, values, own) is none { return true }
 
-  // The old blocks have to be at fault too. Otherwise it's a bug in merging, which a new
-  // fold would hide, with a result that may be longer than rule 12 allows.
+  // The old blocks have to be at fault too. Otherwise it's a bug in merging, which a new fold
+  // would hide, with a result that may be longer than rule 12 allows.
   if checks.first_fault(blocks, values, own) is none | some(:unmerged) {
     panic("the merged blocks break a rule")
   }

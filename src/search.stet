@@ -72,6 +72,9 @@ fn fold_group(tuples: [List<Id>], options: Options) -> List<IdBlock> {
   if tuples is [only] { return [Block { sets: only.map(id => [id]), value: () }] }
 
   results = merging.follow_orders(tuples, options.max_orders)
+
+  // Everything after this starts from the result without exceptions, and can only shorten it.
+  prove total_size(results.blocks(0)) == baseline
   var shortest = without_wide(tuples, results, options.max_exceptions)
   if options.wide_exceptions and options.max_exceptions > 0 {
     offer(edit shortest, with_wide(tuples, results, options.max_exceptions, shortest))
