@@ -20,12 +20,6 @@ pub fn holders_by_member<K: Key + Copy + Owned>(
 
   var holders = Map<K, List<Int>>()
   for done, next in chosen {
-    invariant every member: K {
-      every i: Int {
-        is_holder(holders, member, i) == (chosen[..done].has(i) and members_of(i).has(member))
-      }
-    }
-
     members = members_of(next)
     for at, added in members {
       invariant every member: K {

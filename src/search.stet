@@ -35,7 +35,10 @@ pub fn find_blocks<K: Key + Copy + Owned, V: Key + Copy + Owned>(
   for at, group in groups.by_value {
     spec so_far = baselines.size_without_exceptions(groups.by_value[..at], options.max_orders)
 
+    // The values that are done keep rule 5.
     invariant baselines.is_no_longer(total_size(found), so_far, options)
+
+    // They keep rule 10 too.
     invariant baselines.is_no_worse(found, groups, at, options)
 
     (value, tuples) = group
@@ -72,9 +75,6 @@ fn fold_group(tuples: [List<Id>], options: Options) -> List<IdBlock> {
   if tuples is [only] { return [Block { sets: only.map(id => [id]), value: () }] }
 
   results = merging.follow_orders(tuples, options.max_orders)
-
-  // Everything after this starts from the result without exceptions, and can only shorten it.
-  prove total_size(results.blocks(0)) == baseline
   var shortest = without_wide(tuples, results, options.max_exceptions)
   if options.wide_exceptions and options.max_exceptions > 0 {
     offer(edit shortest, with_wide(tuples, results, options.max_exceptions, shortest))
@@ -85,6 +85,9 @@ fn fold_group(tuples: [List<Id>], options: Options) -> List<IdBlock> {
 
 // Joins the blocks of each order, with single exceptions, and returns the shortest result.
 pub fn without_wide(tuples: [List<Id>], results: Results, max_exceptions: Size) -> List<IdBlock> {
+  claim total_size(result) <= total_size(results.blocks(0))
+  claim if max_exceptions == 0 { total_size(result) == total_size(results.blocks(0)) }
+
   // The best result without exceptions comes first and wins a tie, so they're only used to beat it.
   var shortest = results.blocks(0)
   if max_exceptions > 0 {
